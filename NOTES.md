@@ -1,0 +1,14 @@
+# Notes
+
+## Open questions about the spec
+- **Does "how many each condition removed" count a candidate once, or under every condition that it fails?** Under every one. The counts then don't depend on the order of the conditions, but they can add up to more than the number of candidates.
+- **Can the condition to drop be the other side's, or a warning mark?** Yes, since either can be all that stands between a request and a partner. A condition or a mark that several candidates share is one demand, and dropping it drops it from all of them.
+- **Whose preferences set the order?** The asker's. The candidates' preferences only break ties.
+
+## Rules that must always hold
+1. I'm matched with a partner exactly when each of us meets all of the other's conditions and tolerates all of the other's marks, whichever of us asks.
+2. A missing attribute never satisfies a comparison, not even "differs from" or "is none of".
+3. No preference, however heavy, gains me a partner or loses me one.
+4. Every partner is listed once, and none comes after one that I prefer less.
+5. I'm told exactly how many candidates each demand removed.
+6. If I drop a suggested demand, I gain exactly as many partners as I was told, and every demand that would gain me some is suggested.

@@ -1,0 +1,4 @@
+// Matches requests with offers when both sides have demands, and explains which demands leave a
+// request with no partner.
+
+pub module
