@@ -2,3 +2,8 @@
 // request with no partner.
 
 pub module
+
+import type_parts { Array, Slice }
+import ./number { Relation }
+
+part values
