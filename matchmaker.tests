@@ -2,8 +2,8 @@ fn relation(a: any ToValue, b: any ToValue) -> Relation { a.to_value().relation_
 
 test "only numbers have an order" {
   expect relation(2, 2.5) == :less and relation(3, 2.5) == :greater and relation(2, 2.0) == :equal
-  expect relation("a", "a") == :equal and relation("a", "b") == :different
-  expect relation(true, true) == :equal and relation(true, false) == :different
+  expect relation("a", "a") == :same and relation("a", "b") == :different
+  expect relation(true, true) == :same and relation(true, false) == :different
 }
 
 test "values of different kinds are incomparable, and so are lists" {

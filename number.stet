@@ -8,9 +8,9 @@ pub Number is Equal
 // A float is kept as its bits, since conditions are keys of Sets and an F64 can't be in a key.
 type Form = whole(Int) | float_bits(u64)
 
-// How one value stands to another. Two values that have no order can still be `different`, but two
-// that are `incomparable` are neither equal nor different.
-internal type Relation = less | equal | greater | different | incomparable
+// How one value stands to another. The first three are for numbers. Values that have no order are
+// the `same` or `different`, and two that are `incomparable` are neither.
+internal type Relation = less | equal | greater | same | different | incomparable
 
 pub fn Number.from_int(whole: Int) -> Number { Number { form: :whole(whole) } }
 

@@ -50,8 +50,8 @@ fn list_of<T: ToValue>(items: [T]) -> Value { :list(items.map(item => item.to_va
 fn Value.relation_to(self, other: Value) -> Relation {
   match (self, other) {
     (:number(a), :number(b)) => a.relation_to(b)
-    (:text(a), :text(b)) => if a == b { :equal } else { :different }
-    (:flag(a), :flag(b)) => if a == b { :equal } else { :different }
+    (:text(a), :text(b)) => if a == b { :same } else { :different }
+    (:flag(a), :flag(b)) => if a == b { :same } else { :different }
     else => :incomparable
   }
 }

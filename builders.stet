@@ -1,0 +1,108 @@
+// A short way to write conditions, as in their("memory_gb").at_least(my("memory_gb")).
+part of matchmaker
+
+// One of the other party's attributes. Its methods make conditions.
+pub type TheirAttribute { name: Text }
+
+pub fn their(name: Str) -> TheirAttribute { TheirAttribute { name } }
+
+// Stands for an attribute of the party that makes the condition, as it is when they're matched.
+pub fn my(name: Str) -> Operand { :my(name) }
+
+// Holds if at least one of the conditions does, so it never holds if there are none.
+pub fn any_of(conditions: [Condition]) -> Condition { :any_of(copy conditions) }
+
+pub fn all_of(conditions: [Condition]) -> Condition { :all_of(copy conditions) }
+
+pub fn TheirAttribute.is_present(self) -> Condition { :present(@name) }
+
+pub fn TheirAttribute.is_absent(self) -> Condition { :absent(@name) }
+
+pub fn TheirAttribute.equals(self, operand: any ToOperand) -> Condition {
+  @compare(:equals, operand.to_operand())
+}
+
+pub fn TheirAttribute.differs_from(self, operand: any ToOperand) -> Condition {
+  @compare(:differs_from, operand.to_operand())
+}
+
+pub fn TheirAttribute.below(self, limit: any ToOperand) -> Condition {
+  @compare(:below, limit.to_operand())
+}
+
+pub fn TheirAttribute.at_most(self, limit: any ToOperand) -> Condition {
+  @compare(:at_most, limit.to_operand())
+}
+
+pub fn TheirAttribute.above(self, limit: any ToOperand) -> Condition {
+  @compare(:above, limit.to_operand())
+}
+
+pub fn TheirAttribute.at_least(self, limit: any ToOperand) -> Condition {
+  @compare(:at_least, limit.to_operand())
+}
+
+pub fn TheirAttribute.is_one_of(self, list: any ToOperand) -> Condition {
+  @compare(:is_one_of, list.to_operand())
+}
+
+pub fn TheirAttribute.is_none_of(self, list: any ToOperand) -> Condition {
+  @compare(:is_none_of, list.to_operand())
+}
+
+// The attribute is a list that has this item.
+pub fn TheirAttribute.includes(self, item: any ToOperand) -> Condition {
+  @compare(:includes, item.to_operand())
+}
+
+// The attribute is a list, and each of its items differs from this one.
+pub fn TheirAttribute.excludes(self, item: any ToOperand) -> Condition {
+  @compare(:excludes, item.to_operand())
+}
+
+fn TheirAttribute.compare(self, operator: Operator, take operand: Operand) -> Condition {
+  :compare(Comparison { attribute: @name, operator, operand })
+}
+
+// What an attribute can be compared with: a value, or my("name").
+pub trait ToOperand { to_operand(self) -> Operand }
+
+pub Operand is ToOperand {
+  fn to_operand(self) -> Operand { self }
+}
+
+pub Value is ToOperand {
+  fn to_operand(self) -> Operand { :value(@to_value()) }
+}
+
+pub Int is ToOperand {
+  fn to_operand(self) -> Operand { :value(@to_value()) }
+}
+
+pub F64 is ToOperand {
+  fn to_operand(self) -> Operand { :value(@to_value()) }
+}
+
+pub Str is ToOperand {
+  fn to_operand(self) -> Operand { :value(@to_value()) }
+}
+
+pub Text is ToOperand {
+  fn to_operand(self) -> Operand { :value(@to_value()) }
+}
+
+pub Bool is ToOperand {
+  fn to_operand(self) -> Operand { :value(@to_value()) }
+}
+
+pub List<T: ToValue> is ToOperand {
+  fn to_operand(self) -> Operand { :value(@to_value()) }
+}
+
+pub Slice<T: ToValue> is ToOperand {
+  fn to_operand(self) -> Operand { :value(@to_value()) }
+}
+
+pub Array<T: ToValue, n> is ToOperand {
+  fn to_operand(self) -> Operand { :value(@to_value()) }
+}

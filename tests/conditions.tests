@@ -1,0 +1,83 @@
+import matchmaker { Attributes, Comparison, Condition, Operator, ToValue, Value }
+import matchmaker { all_of, any_of, my, their }
+
+fn only_x(value: any ToValue) -> Attributes { Map.of_pairs([(Text("x"), value.to_value())]) }
+
+// Whether a party whose x has this value meets the condition.
+fn meets(value: any ToValue, condition: Condition) -> Bool { condition.holds(Map(), only_x(value)) }
+
+test "numbers are compared by value" (a: i8, b: i8) {
+  limit = F64(b)
+  expect meets(Int(a), their("x").equals(limit)) == (a == b)
+  expect meets(Int(a), their("x").differs_from(limit)) == (a != b)
+  expect meets(Int(a), their("x").below(limit)) == (a < b)
+  expect meets(Int(a), their("x").at_most(limit)) == (a <= b)
+  expect meets(Int(a), their("x").above(limit)) == (a > b)
+  expect meets(Int(a), their("x").at_least(limit)) == (a >= b)
+}
+
+test "a limit is within at_most and at_least, and outside below and above" {
+  expect meets(8, their("x").at_most(8)) and meets(8, their("x").at_least(8))
+  expect not meets(8, their("x").below(8)) and not meets(8, their("x").above(8))
+}
+
+test "text and flags are equal or different, and have no order" {
+  expect meets("arm", their("x").equals("arm")) and not meets("arm", their("x").equals("ARM"))
+  expect meets("arm", their("x").differs_from("x86"))
+  expect meets(true, their("x").equals(true)) and meets(true, their("x").differs_from(false))
+  expect not meets("b", their("x").above("a")) and not meets("a", their("x").at_least("a"))
+}
+
+test "a value is looked for in a list" {
+  expect meets("a", their("x").is_one_of(["a", "b"])) and meets(2, their("x").is_one_of([1.5, 2.0]))
+  expect not meets("c", their("x").is_one_of(["a", "b"]))
+  expect meets("c", their("x").is_none_of(["a", "b"]))
+  expect not meets("b", their("x").is_none_of(["a", "b"]))
+
+  nothing = List<Text>()
+  expect not meets("a", their("x").is_one_of(nothing))
+    and meets("a", their("x").is_none_of(nothing))
+}
+
+test "a list is searched for a value" {
+  expect meets(["a", "b"], their("x").includes("b")) and not meets(["a"], their("x").includes("b"))
+  expect meets(["a"], their("x").excludes("b")) and not meets(["a", "b"], their("x").excludes("b"))
+}
+
+test "a value of the wrong kind satisfies no comparison" {
+  operator = each(Operator.all)
+  operand = each("64".to_value(), ["64"].to_value(), true.to_value())
+  condition = Condition.compare(Comparison { attribute: "x", operator, operand: :value(operand) })
+  expect not meets(64, condition) and not meets([64], condition)
+}
+
+test "NaN doesn't even differ from a number" {
+  expect not meets(0.0 / 0.0, their("x").differs_from(1))
+  expect not meets(0.0 / 0.0, their("x").is_none_of([1]))
+}
+
+test "a missing attribute satisfies no comparison" (operator: Operator, value: Value) {
+  fixed = Condition.compare(Comparison { attribute: "x", operator, operand: :value(value) })
+  expect not fixed.holds(only_x(value), Map())
+
+  relative = Condition.compare(Comparison { attribute: "x", operator, operand: my("x") })
+  expect not relative.holds(only_x(value), Map()) and not relative.holds(Map(), only_x(value))
+}
+
+test "my attribute is read from my side, and theirs from theirs" {
+  condition = their("x").above(my("x"))
+  expect condition.holds(only_x(1), only_x(2)) and not condition.holds(only_x(2), only_x(1))
+}
+
+test "an attribute can be required to be present or absent" {
+  expect meets(false, their("x").is_present()) and not meets(false, their("y").is_present())
+  expect meets(false, their("y").is_absent()) and not meets(false, their("x").is_absent())
+}
+
+test "conditions combine" {
+  (yes, no) = (their("x").equals(1), their("y").differs_from(1))
+  expect meets(1, any_of([no, yes])) and not meets(1, any_of([no, no]))
+  expect meets(1, all_of([yes, yes])) and not meets(1, all_of([yes, no]))
+  expect meets(1, any_of([no, all_of([yes, yes])]))
+  expect meets(1, all_of([])) and not meets(1, any_of([]))
+}
