@@ -7,9 +7,12 @@ pub data Party {
   name: Text,
   attributes: Attributes = Map(),
   conditions: Set<Condition> = Set(),
+  preferences: List<Preference> = [],
   marks: Set<Text> = Set(),
   tolerations: Set<Text> = Set(),
 }
+
+pub data Preference { condition: Condition, weight: Int }
 
 pub fn Party.new(name: Str) -> Party { Party { name } }
 
@@ -18,6 +21,12 @@ pub fn Party.set(edit self, name: Str, value: any ToValue) { @attributes[name] =
 
 // Adds a condition that every partner has to meet.
 pub fn Party.need(edit self, take condition: Condition) { @conditions.put(condition) }
+
+// Adds the weight to the score of each partner that meets the condition. A negative weight moves
+// those partners down the list, but never off it.
+pub fn Party.prefer(edit self, take condition: Condition, weight: Int = 1) {
+  @preferences.push(Preference { condition, weight })
+}
 
 // Adds a warning mark, which every partner has to tolerate by name.
 pub fn Party.mark(edit self, mark: Str) { @marks.add(mark) }
