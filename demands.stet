@@ -1,0 +1,119 @@
+// The demands that keep a pair apart, and what it means to drop one.
+part of matchmaker
+
+// One thing that a match depends on. "My" is the asker's, and "their" is a candidate's. A mark is a
+// demand that the other side tolerate it.
+pub type Demand =
+  | my_condition(Condition)
+  | their_condition(Condition)
+  | my_mark(Text)
+  | their_mark(Text)
+
+// Returns every demand that keeps the two apart, so it's empty if they match.
+pub fn unmet_demands(asker: Party, candidate: Party) -> Set<Demand> {
+  claim every demand: Demand { result.has(demand) == blocks(demand, asker, candidate) }
+  claim result.is_empty() == are_partners(asker, candidate)
+
+  var unmet = Set<Demand>()
+  for condition in asker.conditions {
+    invariant every demand: Demand {
+      is_checked = demand is :my_condition(asked) and not _rest.has(asked)
+      unmet.has(demand) == (is_checked and blocks(demand, asker, candidate))
+    }
+
+    if not condition.holds(asker.attributes, candidate.attributes) {
+      unmet.put(:my_condition(condition))
+    }
+  }
+
+  for condition in candidate.conditions {
+    invariant every demand: Demand {
+      is_checked =
+        demand is :my_condition(_) or (demand is :their_condition(asked) and not _rest.has(asked))
+      unmet.has(demand) == (is_checked and blocks(demand, asker, candidate))
+    }
+
+    if not condition.holds(candidate.attributes, asker.attributes) {
+      unmet.put(:their_condition(condition))
+    }
+  }
+
+  for mark in asker.marks {
+    invariant every demand: Demand {
+      is_checked = demand is :my_condition(_) | :their_condition(_)
+        or (demand is :my_mark(name) and not _rest.has(name))
+      unmet.has(demand) == (is_checked and blocks(demand, asker, candidate))
+    }
+
+    if not candidate.tolerations.has(mark) { unmet.put(:my_mark(mark)) }
+  }
+
+  for mark in candidate.marks {
+    invariant every demand: Demand {
+      is_checked =
+        demand is not :their_mark(_) or (demand is :their_mark(name) and not _rest.has(name))
+      unmet.has(demand) == (is_checked and blocks(demand, asker, candidate))
+    }
+
+    if not asker.tolerations.has(mark) { unmet.put(:their_mark(mark)) }
+  }
+
+  proof only_demands_keep_a_pair_apart(asker, candidate)
+  unmet
+}
+
+// Drops a demand between the asker and all of the candidates. A mark stays where it is, since its
+// warning is still true, and the other side comes to tolerate it.
+pub fn drop_demand(demand: Demand, edit asker: Party, edit candidates: [Party]) {
+  // This demand no longer keeps anyone apart, and every other one does just as it did.
+  claim every index, candidate in candidates {
+    every other: Demand {
+      blocks(other, asker, candidate)
+        == (other != demand and blocks(other, old asker, (old candidates)[index]))
+    }
+  }
+
+  match demand {
+    :my_condition(condition) => asker.conditions.swap_remove(condition)
+    :their_condition(condition) => for edit candidate in candidates {
+      candidate.conditions.swap_remove(condition)
+    }
+    :my_mark(mark) => for edit candidate in candidates { candidate.tolerate(mark) }
+    :their_mark(mark) => asker.tolerate(mark)
+  }
+}
+
+// Whether one of the two makes this demand, and the other doesn't meet it.
+pub spec fn blocks(demand: Demand, asker: Party, candidate: Party) -> Bool {
+  match demand {
+    :my_condition(condition) => asker.conditions.has(condition)
+      and not is_met(condition, asker.attributes, candidate.attributes)
+    :their_condition(condition) => candidate.conditions.has(condition)
+      and not is_met(condition, candidate.attributes, asker.attributes)
+    :my_mark(mark) => asker.marks.has(mark) and not candidate.tolerations.has(mark)
+    :their_mark(mark) => candidate.marks.has(mark) and not asker.tolerations.has(mark)
+  }
+}
+
+proof fn only_demands_keep_a_pair_apart(asker: Party, candidate: Party) {
+  claim are_partners(asker, candidate)
+    == every demand: Demand { not blocks(demand, asker, candidate) }
+
+  prove every condition in asker.conditions {
+    blocks(:my_condition(condition), asker, candidate)
+      != is_met(condition, asker.attributes, candidate.attributes)
+  }
+
+  prove every condition in candidate.conditions {
+    blocks(:their_condition(condition), asker, candidate)
+      != is_met(condition, candidate.attributes, asker.attributes)
+  }
+
+  prove every mark in asker.marks {
+    blocks(:my_mark(mark), asker, candidate) != candidate.tolerations.has(mark)
+  }
+
+  prove every mark in candidate.marks {
+    blocks(:their_mark(mark), asker, candidate) != asker.tolerations.has(mark)
+  }
+}
