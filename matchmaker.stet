@@ -6,4 +6,4 @@ pub module
 import type_parts { Array, Slice }
 import ./number { Relation }
 
-part values, conditions, builders, parties, ranking, demands
+part values, conditions, builders, parties, ranking, demands, explanation

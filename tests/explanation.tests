@@ -1,0 +1,37 @@
+import matchmaker { Condition, Finding, explain, my, their }
+import ./cluster { job, machine, machine_for }
+
+fn enough_memory() -> Condition { their("memory_gb").at_least(my("memory_gb")) }
+
+test "a candidate counts under every demand that it fails, and as a gain only if that's one" {
+  var marked = machine(64)
+  marked.mark("preemptible")
+  machines = [machine(8), machine_for("speech", 8), machine_for("speech", 16), marked]
+  explanation = explain(job("vision", 64), machines)
+  expect explanation.candidate_count == 4
+  expect explanation.findings == [
+    Finding { demand: :my_condition(enough_memory()), removed: 3, gain: 1 },
+    Finding { demand: :their_condition(their("team").equals("speech")), removed: 2, gain: 0 },
+    Finding { demand: :their_mark("preemptible"), removed: 1, gain: 1 },
+  ]
+}
+
+test "the asker's conditions are reported even if they removed nobody" {
+  unhurt = [Finding { demand: :my_condition(enough_memory()), removed: 0, gain: 0 }]
+  expect explain(job("vision", 8), []).findings == unhurt
+  expect explain(job("vision", 8), [machine_for("vision", 8)]).findings == unhurt
+}
+
+test "a condition that's stated twice is one demand" {
+  var request = job("vision", 8)
+  request.need(their("memory_gb").at_least(64))
+  request.need(their("memory_gb").at_least(64.0))
+  expect explain(request, [machine(8)]).findings.map(finding => finding.gain) == [1, 0]
+}
+
+test "the asker's own mark can be what removes its candidates" {
+  var request = job("vision", 8)
+  request.mark("untrusted")
+  expect explain(request, [machine(8), machine(8)]).findings[0]
+    == Finding { demand: :my_mark("untrusted"), removed: 2, gain: 2 }
+}
