@@ -65,6 +65,8 @@ pub fn unmet_demands(asker: Party, candidate: Party) -> Set<Demand> {
 // Drops a demand between the asker and all of the candidates. A mark stays where it is, since its
 // warning is still true, and the other side comes to tolerate it.
 pub fn drop_demand(demand: Demand, edit asker: Party, edit candidates: [Party]) {
+  claim candidates.size == old candidates.size
+
   // This demand no longer keeps anyone apart, and every other one does just as it did.
   claim every index, candidate in candidates {
     every other: Demand {
@@ -95,7 +97,7 @@ pub spec fn blocks(demand: Demand, asker: Party, candidate: Party) -> Bool {
   }
 }
 
-proof fn only_demands_keep_a_pair_apart(asker: Party, candidate: Party) {
+internal proof fn only_demands_keep_a_pair_apart(asker: Party, candidate: Party) {
   claim are_partners(asker, candidate)
     == every demand: Demand { not blocks(demand, asker, candidate) }
 

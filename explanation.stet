@@ -31,6 +31,17 @@ pub fn explain(asker: Party, candidates: [Party]) -> Explanation {
   Explanation { candidate_count: candidates.size, findings }
 }
 
+// Returns the demands that would each gain some partners if dropped alone, largest gain first.
+pub fn Explanation.suggestions(self) -> List<Finding> {
+  claim every finding in result { finding.gain > 0 and @findings.has(finding) }
+  claim every finding in @findings { finding.gain <= 0 or result.has(finding) }
+  claim every i in 1..result.size { result[i - 1].gain >= result[i].gain }
+
+  var helpful = @findings.filter(finding => finding.gain > 0)
+  helpful.sort_with((a, b) => a.gain > b.gain)
+  helpful
+}
+
 fn tally(asker: Party, candidates: [Party]) -> Map<Demand, Tally> {
   claim every demand: Demand { is_tallied(demand, result, asker, candidates) }
 

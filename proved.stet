@@ -1,6 +1,8 @@
 // The rules that are about more than one call. This file is only here for its proofs, and the
 // package's users can't import it.
-import ./matchmaker { Comparison, Party, Preference, is_match }
+import ./matchmaker { Comparison, Demand, Party, Preference }
+import ./matchmaker { are_partners, blocks, blocks_alone, partner_count, removed_only_by }
+import ./matchmaker { drop_demand, explain, is_match, partners, only_demands_keep_a_pair_apart }
 
 pub proof fn either_side_gets_the_same_answer(a: Party, b: Party) {
   claim is_match(a, b) == is_match(b, a)
@@ -28,4 +30,68 @@ pub proof fn preferences_decide_no_match(
 ) {
   claim is_match(Party { ..a, preferences: for_a }, Party { ..b, preferences: for_b })
     == is_match(a, b)
+}
+
+// Dropping a suggested demand gains exactly the number of partners reported.
+pub fn suggestion_gains_what_it_says(asker: Party, candidates: [Party], pick: Size) -> Bool {
+  claim result
+
+  suggestions = explain(asker, candidates).suggestions()
+  suggestion = suggestions.get(pick) else return true
+  suggestion.gain > 0
+    and gain_from_dropping(suggestion.demand, asker, candidates) == suggestion.gain
+}
+
+// Nobody is left without a partner because a demand that they could have dropped went unmentioned.
+pub fn helpful_demand_is_suggested(asker: Party, candidates: [Party], demand: Demand) -> Bool {
+  claim result
+
+  if gain_from_dropping(demand, asker, candidates) == 0 { return true }
+  prove any candidate in candidates { blocks_alone(demand, asker, candidate) }
+  explain(asker, candidates).suggestions().any(suggestion => suggestion.demand == demand)
+}
+
+// Drops the demand for real, and matches again.
+fn gain_from_dropping(demand: Demand, asker: Party, candidates: [Party]) -> Int {
+  claim result == removed_only_by(demand, asker, candidates)
+
+  var relaxed_asker = asker, relaxed = copy candidates
+  drop_demand(demand, edit relaxed_asker, edit relaxed)
+  prove every i in 0..candidates.size {
+    Int(are_partners(relaxed_asker, relaxed[i]))
+      == Int(are_partners(asker, candidates[i])) + Int(blocks_alone(demand, asker, candidates[i]))
+  } by {
+    only_demands_keep_a_pair_apart(asker, candidates[i])
+    only_demands_keep_a_pair_apart(relaxed_asker, relaxed[i])
+  }
+
+  proof gains_add_up(demand, asker, candidates, relaxed_asker, relaxed)
+  partners(relaxed_asker, relaxed).size - partners(asker, candidates).size
+}
+
+proof fn gains_add_up(
+  demand: Demand,
+  asker: Party,
+  candidates: [Party],
+  relaxed_asker: Party,
+  relaxed: [Party],
+) {
+  require relaxed.size == candidates.size
+  require every i in 0..candidates.size {
+    Int(are_partners(relaxed_asker, relaxed[i]))
+      == Int(are_partners(asker, candidates[i])) + Int(blocks_alone(demand, asker, candidates[i]))
+  }
+
+  claim partner_count(relaxed_asker, relaxed)
+    == partner_count(asker, candidates) + removed_only_by(demand, asker, candidates)
+
+  if candidates.size > 0 {
+    gains_add_up(
+      demand,
+      asker,
+      candidates[..candidates.size - 1],
+      relaxed_asker,
+      relaxed[..relaxed.size - 1],
+    )
+  }
 }

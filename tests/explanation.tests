@@ -1,4 +1,4 @@
-import matchmaker { Condition, Finding, explain, my, their }
+import matchmaker { Condition, Demand, Finding, drop_demand, explain, my, partners, their }
 import ./cluster { job, machine, machine_for }
 
 fn enough_memory() -> Condition { their("memory_gb").at_least(my("memory_gb")) }
@@ -34,4 +34,31 @@ test "the asker's own mark can be what removes its candidates" {
   request.mark("untrusted")
   expect explain(request, [machine(8), machine(8)]).findings[0]
     == Finding { demand: :my_mark("untrusted"), removed: 2, gain: 2 }
+}
+
+test "each suggestion gains what it says, and the largest gain comes first" {
+  request = job("vision", 64)
+  machines = [
+    machine(8),
+    machine_for("speech", 64),
+    machine_for("speech", 64),
+    machine_for("ads", 8),
+    machine_for("ads", 9),
+    machine(64),
+  ]
+  suggestions = explain(request, machines).suggestions()
+  expect suggestions.map(finding => (finding.demand, finding.gain)) == [
+    (Demand.their_condition(their("team").equals("speech")), 2),
+    (Demand.my_condition(enough_memory()), 1),
+  ]
+
+  for suggestion in suggestions {
+    var asker = copy request, candidates = copy machines
+    drop_demand(suggestion.demand, edit asker, edit candidates)
+    expect partners(asker, candidates).size == partners(request, machines).size + suggestion.gain
+  }
+}
+
+test "nothing is suggested if every candidate fails two demands" {
+  expect explain(job("vision", 64), [machine_for("speech", 8)]).suggestions().is_empty()
 }
