@@ -3,7 +3,9 @@
 
 pub module
 
+import json
 import type_parts { Array, Slice }
+import unicode
 import ./number { Relation }
 
-part values, conditions, builders, parties, ranking, demands, explanation
+part values, conditions, builders, parties, ranking, demands, explanation, wording

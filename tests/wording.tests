@@ -1,0 +1,50 @@
+import matchmaker { Party, all_of, any_of, explain, my, their }
+import ./cluster { job, machine, machine_for }
+
+expect "{their("load").below(0.5)}" == "load < 0.5"
+expect "{their("cores").equals("8")}" == `cores == "8"`
+expect "{their("cores").at_least(my("threads"))}" == "cores >= its own threads"
+expect "{their("team").is_none_of(["ads", "a\"b"])}" == `team is none of ["ads", "a\"b"]`
+
+test "nested conditions show their grouping" {
+  condition = any_of([
+    their("gpu").is_absent(),
+    all_of([their("gpu").is_present(), their("busy").equals(false)]),
+  ])
+  expect "{condition}" == "any of (gpu is absent, all of (gpu is present, busy == false))"
+}
+
+test "an explanation shows what each demand removed, and what to drop" {
+  var machines = List.filled(10, machine(8)), marked = machine_for("speech", 8)
+  marked.mark("preemptible")
+  machines.append([marked, machine_for("speech", 64)])
+  expect "{explain(job("vision", 64), machines)}" == """
+    Candidates removed by each demand, out of 12:
+      11  asker's condition: memory_gb >= its own memory_gb
+       2  candidate's condition: team == "speech"
+       1  candidate's mark, not tolerated: preemptible
+    Partners gained by dropping one demand:
+      10  asker's condition: memory_gb >= its own memory_gb
+       1  candidate's condition: team == "speech"
+    """
+}
+
+test "an explanation says when no single demand is to blame" {
+  var request = job("vision", 64)
+  request.mark("untrusted")
+  expect "{explain(request, [machine(8)])}" == """
+    Candidates removed by each demand, out of 1:
+      1  asker's condition: memory_gb >= its own memory_gb
+      1  asker's mark, not tolerated: untrusted
+    Dropping any one demand would gain no partner.
+    """
+}
+
+expect "{explain(job("vision", 64), [])}" == "There are no candidates."
+expect "{explain(Party("job"), [machine(8)])}" == "No demand removed a candidate."
+
+test "a mark can't add a line to an explanation" {
+  var offer = machine(8)
+  offer.mark("x\n  9  forged")
+  expect "{explain(Party("job"), [offer])}".lines().size == 4
+}
