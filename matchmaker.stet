@@ -9,3 +9,17 @@ import unicode
 import ./number { Relation }
 
 part values, conditions, builders, parties, ranking, demands, explanation, wording
+
+pub type Outcome = matched(List<Match>) | unmatched(Explanation)
+
+// Returns the asker's partners, best first, or else says why it has none.
+pub fn find(asker: Party, candidates: [Party]) -> Outcome {
+  claim match result {
+    :matched(matches) => not matches.is_empty() and matches == partners(asker, candidates)
+    :unmatched(explanation) =>
+      partner_count(asker, candidates) == 0 and explanation == explain(asker, candidates)
+  }
+
+  matches = partners(asker, candidates)
+  if matches.is_empty() { :unmatched(explain(asker, candidates)) } else { :matched(matches) }
+}
