@@ -12,3 +12,12 @@
 4. Every partner is listed once, and none comes after one that I prefer less.
 5. I'm told exactly how many candidates each demand removed.
 6. If I drop a suggested demand, I gain exactly as many partners as I was told, and every demand that would gain me some is suggested.
+
+## Other rules
+- Names of attributes and marks, and text values, are compared exactly, including case. No toleration is a wildcard.
+- An Int and a float are compared by their exact values, so 2 equals 2.0. NaN is neither equal to nor different from any number.
+- Two lists are neither equal nor different.
+- A condition that a party states twice counts once, but a preference that's stated twice adds its weight twice.
+- Conditions are the same demand only if they're written the same way. One that uses `my` is the same demand for every candidate that makes it, whatever their own values are.
+- Findings that removed equally many keep the order in which they came up: the asker's conditions, and then the rest by candidate.
+- Matching reserves nothing, so one offer can be a partner of many requests. An asker that's among its own candidates is treated like any other.

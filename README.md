@@ -1,2 +1,94 @@
 # matchmaker
-A Stet package that matches requests with offers when both sides have demands, and explains which demands leave a request with no partner.
+A Stet package that matches requests with offers when both sides have demands. A job needs a machine with enough memory, while the machine accepts only jobs from certain teams. It lists the mutually acceptable partners in order of preference. When there are none, it shows how many candidates each demand removed, and which single demand could be dropped to gain some.
+
+## Using it
+Add it to your project with `stet add PATH/TO/THIS/FOLDER local/matchmaker`. It does no input or output, so it needs no grants.
+
+```stet
+import local/matchmaker { Party, find, my, their }
+
+fn main() {
+  var job = Party("training")
+  job.set("team", "vision")
+  job.set("memory_gb", 64)
+  job.need(their("memory_gb").at_least(my("memory_gb")))
+  job.prefer(their("hourly_price").below(0.5), weight: 5)
+
+  var oak = Party("oak")
+  oak.set("memory_gb", 256)
+  oak.need(their("team").is_one_of(["speech", "search"]))
+
+  var elm = Party("elm")
+  elm.set("memory_gb", 32)
+  elm.mark("preemptible")
+
+  machines = [oak, elm]
+  match find(job, machines) {
+    :matched(matches) => for found in matches { Console.print(machines[found.index].name) }
+    :unmatched(explanation) => Console.print("{explanation}")
+  }
+}
+```
+```text
+Candidates removed by each demand, out of 2:
+  1  asker's condition: memory_gb >= its own memory_gb
+  1  candidate's condition: team is one of ["speech", "search"]
+  1  candidate's mark, not tolerated: preemptible
+Partners gained by dropping one demand:
+  1  candidate's condition: team is one of ["speech", "search"]
+```
+Elm is both too small and marked, so no single change would gain it. demo/main.stet goes on to follow a suggestion and ask again.
+
+### Describing a party
+Requests and offers are both a `Party`, so either can ask.
+
+| Call | What it does |
+|-|-|
+| `set(name, value)` | Sets an attribute to an Int, an F64, text, a Bool or a list of one of those. |
+| `need(condition)` | Adds a condition that every partner has to meet. |
+| `prefer(condition, weight)` | Adds the weight to the score of each partner that meets the condition. It can be negative, and is 1 if it's left out. |
+| `mark(name)` | Adds a warning mark, which every partner has to tolerate. |
+| `tolerate(name)` | Accepts partners that have this mark. |
+
+A condition starts with `their("name")`, and compares that attribute with a value, or with one of your own as `my("name")`.
+
+| Method | Holds if their attribute |
+|-|-|
+| `equals(x)`, `differs_from(x)` | is a number, text or a Bool, of the same kind as x, that equals it or differs from it |
+| `below(x)`, `at_most(x)`, `above(x)`, `at_least(x)` | is such a number. Text has no order. |
+| `is_one_of(list)`, `is_none_of(list)` | equals some item, or differs from every item |
+| `includes(x)`, `excludes(x)` | is a list in which some item equals x, or every item differs from it |
+| `is_present()`, `is_absent()` | is set, or isn't |
+
+`any_of([…])` and `all_of([…])` combine conditions into one. Give separate needs to separate calls of `need`, so that they're explained separately.
+
+A missing attribute satisfies no comparison, not even `differs_from`, and nor does a value of the wrong kind, such as `"64"` for `64`. To let one be missing, write `any_of([their("zone").is_absent(), their("zone").differs_from("east")])`.
+
+### Asking
+| Call | What it gives |
+|-|-|
+| `find(asker, candidates)` | The partners, or an explanation if there are none. |
+| `partners(asker, candidates)` | A `Match` for each partner, with its `index` among the candidates, its `score` and `their_score` for the asker. The highest score is first. Ties go to the higher `their_score`, and then to the earlier candidate. |
+| `explain(asker, candidates)` | An `Explanation`, even if there are partners. Each of its `findings` has a `demand`, how many candidates it `removed`, and the `gain` from dropping it. Those that removed the most are first. |
+| `explanation.suggestions()` | The findings that have a gain, largest first. |
+| `drop_demand(demand, edit asker, edit candidates)` | Drops a condition from the side that makes it, or has the other side tolerate a mark. |
+| `is_match(a, b)`, `unmet_demands(asker, candidate)` | Whether one pair matches, and what keeps it apart. |
+
+A *demand* is a condition or a mark, on either side. A candidate counts as removed by every demand that it fails. One that several candidates make is a single demand, and is dropped from all of them.
+
+Each call looks at every candidate. For a million that each had a condition of their own, matching took about 0.3 s and explaining about 1.4 s.
+
+## What's proved
+- Two parties match exactly when each meets all of the other's conditions and tolerates all of its marks, whichever asks.
+- A comparison is never satisfied if an attribute that it names is missing, on either side.
+- No change to either side's preferences makes or breaks a match.
+- `partners` lists every partner once and nobody else, with the right scores and in the order given above. `find` gives that list unless it's empty, and then gives the explanation.
+- An explanation covers each of the asker's conditions and every other demand that removed anyone, and its counts are exact.
+- Dropping a suggested demand and matching again gains exactly the number of partners reported. Every demand that would gain some is suggested, largest gain first.
+
+## What's only tested
+- What each comparison says about values that are present, including an Int against a float. The proofs take those answers as given.
+- That `their`, `my`, `need` and the other calls that describe a party record what they're given.
+- That findings have no repeats and are ordered by how many they removed, and how everything is printed.
+
+Matching and explaining are also compared with a plain model, on generated parties. Conditions are evaluated by recursion, so one that's nested many thousands deep can run out of stack.
