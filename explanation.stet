@@ -48,14 +48,9 @@ fn tally(asker: Party, candidates: [Party]) -> Map<Demand, Tally> {
   var tallies = Map<Demand, Tally>()
   for condition in asker.conditions {
     invariant every demand: Demand {
-      tallies.get(demand)
-        == if demand is :my_condition(asked)
-            and asker.conditions.has(asked)
-            and not _rest.has(asked) {
-              some(Tally {})
-            } else {
-              none
-            }
+      is_listed =
+        demand is :my_condition(asked) and asker.conditions.has(asked) and not _rest.has(asked)
+      tallies.get(demand) == if is_listed { some(Tally {}) } else { none }
     }
 
     tallies[:my_condition(condition)] = Tally {}

@@ -1,7 +1,7 @@
 // The rules that are about more than one call. This file is only here for its proofs, and the
 // package's users can't import it.
 import ./matchmaker { Comparison, Demand, Party, Preference }
-import ./matchmaker { are_partners, blocks, blocks_alone, partner_count, removed_only_by }
+import ./matchmaker { are_partners, blocks_alone, removed_only_by }
 import ./matchmaker { drop_demand, explain, is_match, partners, only_demands_keep_a_pair_apart }
 
 pub proof fn either_side_gets_the_same_answer(a: Party, b: Party) {
@@ -20,8 +20,7 @@ pub proof fn silence_passes_no_comparison(a: Party, b: Party, comparison: Compar
   claim not is_match(a, b) and not is_match(b, a)
 }
 
-// Whatever either side prefers, the pair matches or it doesn't. `partners` lists just those that
-// do.
+// No change to either side's preferences makes or breaks a match.
 pub proof fn preferences_decide_no_match(
   a: Party,
   b: Party,
@@ -47,7 +46,6 @@ pub fn helpful_demand_is_suggested(asker: Party, candidates: [Party], demand: De
   claim result
 
   if gain_from_dropping(demand, asker, candidates) == 0 { return true }
-  prove any candidate in candidates { blocks_alone(demand, asker, candidate) }
   explain(asker, candidates).suggestions().any(suggestion => suggestion.demand == demand)
 }
 
@@ -57,41 +55,14 @@ fn gain_from_dropping(demand: Demand, asker: Party, candidates: [Party]) -> Int 
 
   var relaxed_asker = asker, relaxed = copy candidates
   drop_demand(demand, edit relaxed_asker, edit relaxed)
+
+  // Every partner stays one, and the new ones are those that only this demand ruled out.
   prove every i in 0..candidates.size {
     Int(are_partners(relaxed_asker, relaxed[i]))
       == Int(are_partners(asker, candidates[i])) + Int(blocks_alone(demand, asker, candidates[i]))
   } by {
     only_demands_keep_a_pair_apart(asker, candidates[i])
-    only_demands_keep_a_pair_apart(relaxed_asker, relaxed[i])
   }
 
-  proof gains_add_up(demand, asker, candidates, relaxed_asker, relaxed)
   partners(relaxed_asker, relaxed).size - partners(asker, candidates).size
-}
-
-proof fn gains_add_up(
-  demand: Demand,
-  asker: Party,
-  candidates: [Party],
-  relaxed_asker: Party,
-  relaxed: [Party],
-) {
-  require relaxed.size == candidates.size
-  require every i in 0..candidates.size {
-    Int(are_partners(relaxed_asker, relaxed[i]))
-      == Int(are_partners(asker, candidates[i])) + Int(blocks_alone(demand, asker, candidates[i]))
-  }
-
-  claim partner_count(relaxed_asker, relaxed)
-    == partner_count(asker, candidates) + removed_only_by(demand, asker, candidates)
-
-  if candidates.size > 0 {
-    gains_add_up(
-      demand,
-      asker,
-      candidates[..candidates.size - 1],
-      relaxed_asker,
-      relaxed[..relaxed.size - 1],
-    )
-  }
 }
