@@ -16,7 +16,8 @@
 ## Other rules
 - Names of attributes and marks, and text values, are compared exactly, including case. No toleration is a wildcard.
 - An Int and a float are compared by their exact values, so 2 equals 2.0. NaN is neither equal to nor different from any number.
-- Two lists are neither equal nor different.
+- Two lists are neither equal nor different, even as items of another list. A single value is never taken for a list of one.
+- One item of another kind is enough to fail `is_none_of` or `excludes`, so 64 isn't none of `[32, "64"]`. An empty list passes both, whatever it's compared with.
 - A condition that a party states twice counts once, but a preference that's stated twice adds its weight twice.
 - Conditions are the same demand only if they're written the same way. One that uses `my` is the same demand for every candidate that makes it, whatever their own values are.
 - Findings that removed equally many keep the order in which they came up: the asker's conditions, and then the rest by candidate.

@@ -47,7 +47,7 @@ pub fn Condition.holds(self, mine: Attributes, theirs: Attributes) -> Bool {
 // What it means to meet a condition, for the claims.
 pub spec fn is_met(condition: Condition, mine: Attributes, theirs: Attributes) -> Bool {
   match condition {
-    :compare(comparison) => comparison.holds(mine, theirs)
+    :compare(comparison) => is_satisfied(comparison, mine, theirs)
     :present(name) => theirs.has(name)
     :absent(name) => not theirs.has(name)
     :any_of(conditions) => any inner in conditions { is_met(inner, mine, theirs) }
@@ -56,6 +56,8 @@ pub spec fn is_met(condition: Condition, mine: Attributes, theirs: Attributes) -
 }
 
 pub fn Comparison.holds(self, mine: Attributes, theirs: Attributes) -> Bool {
+  claim result == is_satisfied(self, mine, theirs)
+
   // A missing attribute never satisfies a comparison, whichever party lacks it.
   claim if not theirs.has(@attribute) { not result }
   claim if @operand is :my(name) and not mine.has(name) { not result }
@@ -93,4 +95,52 @@ fn is_among(value: Value, list: Value) -> Bool {
 
 fn differs_from_all(value: Value, list: Value) -> Bool {
   list is :list(items) and items.all(item => is_different(value, item))
+}
+
+// What each comparison means, as README.md gives it. These definitions call none of the code above,
+// so that a slip there can't change them too.
+
+pub spec fn is_satisfied(comparison: Comparison, mine: Attributes, theirs: Attributes) -> Bool {
+  theirs.get(comparison.attribute) is some(actual) and match comparison.operand {
+    :value(wanted) => compares(actual, comparison.operator, wanted)
+    :my(name) => mine.get(name) is some(wanted) and compares(actual, comparison.operator, wanted)
+  }
+}
+
+pub spec fn compares(actual: Value, operator: Operator, wanted: Value) -> Bool {
+  match operator {
+    :equals => are_equal(actual, wanted)
+    :differs_from => are_different(actual, wanted)
+    :below => are_numbers(actual, :less, wanted)
+    :at_most => are_numbers(actual, :less, wanted) or are_numbers(actual, :equal, wanted)
+    :above => are_numbers(actual, :greater, wanted)
+    :at_least => are_numbers(actual, :greater, wanted) or are_numbers(actual, :equal, wanted)
+    :is_one_of => wanted is :list(items) and any item in items { are_equal(actual, item) }
+    :is_none_of => wanted is :list(items) and every item in items { are_different(actual, item) }
+    :includes => actual is :list(items) and any item in items { are_equal(wanted, item) }
+    :excludes => actual is :list(items) and every item in items { are_different(wanted, item) }
+  }
+}
+
+// A list equals nothing, not even the same list.
+spec fn are_equal(a: Value, b: Value) -> Bool {
+  match a {
+    :number(_) => are_numbers(a, :equal, b)
+    :text(_) | :flag(_) => a == b
+    :list(_) => false
+  }
+}
+
+// Only values of the same kind differ, and a list differs from nothing.
+spec fn are_different(a: Value, b: Value) -> Bool {
+  match a {
+    :number(_) => are_numbers(a, :less, b) or are_numbers(a, :greater, b)
+    :text(_) => b is :text(_) and a != b
+    :flag(_) => b is :flag(_) and a != b
+    :list(_) => false
+  }
+}
+
+spec fn are_numbers(a: Value, relation: Relation, b: Value) -> Bool {
+  a is :number(left) and b is :number(right) and left.relation_to(right) == relation
 }

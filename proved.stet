@@ -1,6 +1,6 @@
 // The rules that are about more than one call. This file is only here for its proofs, and the
 // package's users can't import it.
-import ./matchmaker { Comparison, Demand, Party, Preference }
+import ./matchmaker { Attributes, Comparison, Demand, Operator, Party, Preference, Value }
 import ./matchmaker { are_partners, blocks_alone, removed_only_by }
 import ./matchmaker { drop_demand, explain, is_match, partners, only_demands_keep_a_pair_apart }
 
@@ -18,6 +18,46 @@ pub proof fn no_mark_is_overlooked(a: Party, b: Party, mark: Text) {
 pub proof fn silence_passes_no_comparison(a: Party, b: Party, comparison: Comparison) {
   require a.conditions.has(:compare(comparison)), not b.attributes.has(comparison.attribute)
   claim not is_match(a, b) and not is_match(b, a)
+}
+
+// Nobody gets past a list of what's refused by giving a value of another kind, such as "64" for 64.
+pub proof fn disguise_passes_no_refusal(
+  mine: Attributes,
+  theirs: Attributes,
+  name: Text,
+  refused: List<Value>,
+) {
+  require theirs.get(name) is some(:text(_)), any item in refused { item is not :text(_) }
+  claim not Comparison {
+    attribute: name,
+    operator: :is_none_of,
+    operand: :value(:list(refused)),
+  }.holds(mine, theirs)
+}
+
+// Nobody satisfies both a comparison and its opposite.
+pub proof fn opposites_never_both_hold(
+  comparison: Comparison,
+  mine: Attributes,
+  theirs: Attributes,
+) {
+  claim not comparison.holds(mine, theirs)
+    or not Comparison { ..comparison, operator: opposite(comparison.operator) }.holds(mine, theirs)
+}
+
+spec fn opposite(operator: Operator) -> Operator {
+  match operator {
+    :equals => :differs_from
+    :differs_from => :equals
+    :below => :at_least
+    :at_least => :below
+    :above => :at_most
+    :at_most => :above
+    :is_one_of => :is_none_of
+    :is_none_of => :is_one_of
+    :includes => :excludes
+    :excludes => :includes
+  }
 }
 
 // No change to either side's preferences makes or breaks a match.

@@ -51,6 +51,39 @@ test "a value of the wrong kind satisfies no comparison" {
   expect not meets(64, condition) and not meets([64], condition)
 }
 
+test "one item of the wrong kind spoils is_none_of and excludes, wherever it is" {
+  (number, text) = (32.to_value(), "64".to_value())
+  mixed = each([number, text], [text, number])
+  expect not meets(64, their("x").is_none_of(mixed)) and not meets(mixed, their("x").excludes(64))
+
+  // It doesn't hide an item that's equal.
+  expect meets(32, their("x").is_one_of(mixed)) and meets(mixed, their("x").includes(32))
+}
+
+test "a single value isn't taken for a list" {
+  expect not meets("cuda", their("x").includes("cuda"))
+  expect not meets("cuda", their("x").is_one_of("cuda"))
+  expect not meets("cuda", their("x").excludes("rdma"))
+  expect not meets("cuda", their("x").is_none_of("rdma"))
+}
+
+test "two lists are neither equal nor different, even as items of a list" {
+  other = each(["a"], ["b"])
+  expect not meets(["a"], their("x").equals(other))
+  expect not meets(["a"], their("x").differs_from(other))
+  expect not meets(["a"], their("x").is_one_of([other]))
+  expect not meets(["a"], their("x").is_none_of([other]))
+  expect not meets([["a"]], their("x").includes(other))
+  expect not meets([["a"]], their("x").excludes(other))
+}
+
+test "an empty list has nothing in it, of any kind" (value: Value) {
+  nothing = List<Value>()
+  expect meets(value, their("x").is_none_of(nothing)) and meets(nothing, their("x").excludes(value))
+  expect not meets(value, their("x").is_one_of(nothing))
+  expect not meets(nothing, their("x").includes(value))
+}
+
 test "NaN doesn't even differ from a number" {
   expect not meets(0.0 / 0.0, their("x").differs_from(1))
   expect not meets(0.0 / 0.0, their("x").is_none_of([1]))
