@@ -28,6 +28,35 @@ test "a large Int isn't rounded" {
   expect largest.relation_to(rounded) == :less and rounded.relation_to(largest) == :greater
 }
 
+// A float's exact value times 2^53, read from its bits. Its size has to be from 0.5 to 2^65.
+fn scaled(float: F64) -> i128 {
+  bits = float.bits()
+  significand = i128((bits & ((1 << 52) - 1)) | (1 << 52))
+  size = significand << (Int((bits >> 52) & 0x7ff) - 1022)
+  if float < 0.0 { -size } else { size }
+}
+
+fn by_sign(excess: i128) -> Relation {
+  if excess < 0 { :less } else if excess > 0 { :greater } else { :equal }
+}
+
+test "an Int compares exactly with the floats around each power of two" {
+  for power in 0..=63 {
+    for sign in [-1, 1] {
+      center = (i128(1) << power) * sign
+      for offset in [-1025, -1024, -513, -512, -2, -1, 0, 1, 2, 512, 513, 1024, 1025] {
+        whole = Int.of(center + offset) else continue
+        for step in 0..=4 {
+          float = F64.from_bits((F64(sign) * 2.0.powi(power)).bits() + u64(step) - 2)
+          excess = i128(whole) * two_to_the_53 - scaled(float)
+          expect int_to_float(whole, float) == by_sign(excess)
+          expect Number.from_float(float).relation_to(Number.from_int(whole)) == by_sign(-excess)
+        }
+      }
+    }
+  }
+}
+
 test "a whole float is the same number as its Int" {
   expect Number.from_float(2.0) == Number.from_int(2)
   expect Number.from_float(-0.0) == Number.from_int(0)

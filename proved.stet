@@ -1,7 +1,7 @@
 // The rules that are about more than one call. This file is only here for its proofs, and the
 // package's users can't import it.
-import ./matchmaker { Attributes, Comparison, Demand, Operator, Party, Preference, Value }
-import ./matchmaker { are_partners, blocks_alone, removed_only_by }
+import ./matchmaker { Attributes, Comparison, Demand, Operator, Party, Preference, ToValue, Value }
+import ./matchmaker { are_partners, blocks_alone, compares, removed_only_by }
 import ./matchmaker { drop_demand, explain, is_match, partners, only_demands_keep_a_pair_apart }
 
 pub proof fn either_side_gets_the_same_answer(a: Party, b: Party) {
@@ -58,6 +58,32 @@ spec fn opposite(operator: Operator) -> Operator {
     :includes => :excludes
     :excludes => :includes
   }
+}
+
+pub proof fn ints_compare_as_ints_do(a: Int, b: Int) {
+  claim are_ordered(a.to_value(), b.to_value(), a < b, a == b, a > b)
+}
+
+// NaN is neither less, equal nor greater, so it doesn't even differ from a number.
+pub proof fn floats_compare_as_floats_do(a: F64, b: F64) {
+  claim are_ordered(a.to_value(), b.to_value(), a < b, a == b, a > b)
+}
+
+// An F64 holds each of these Ints exactly. number.tests tries the larger ones.
+pub proof fn ints_compare_with_floats_by_value(a: Int, b: F64) {
+  require -(1 << 53) <= a <= 1 << 53
+  claim are_ordered(a.to_value(), b.to_value(), F64(a) < b, F64(a) == b, F64(a) > b)
+  claim are_ordered(b.to_value(), a.to_value(), b < F64(a), b == F64(a), b > F64(a))
+}
+
+// Whether each operator on numbers gives the answer that follows from how a stands to b.
+spec fn are_ordered(a: Value, b: Value, is_less: Bool, is_equal: Bool, is_greater: Bool) -> Bool {
+  compares(a, :equals, b) == is_equal
+    and compares(a, :differs_from, b) == (is_less or is_greater)
+    and compares(a, :below, b) == is_less
+    and compares(a, :at_most, b) == (is_less or is_equal)
+    and compares(a, :above, b) == is_greater
+    and compares(a, :at_least, b) == (is_greater or is_equal)
 }
 
 // No change to either side's preferences makes or breaks a match.
