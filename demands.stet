@@ -75,13 +75,46 @@ pub fn drop_demand(demand: Demand, edit asker: Party, edit candidates: [Party]) 
     }
   }
 
+  // Only the side that has to give way changes, and only in that one respect.
+  claim match demand {
+    :my_condition(condition) => has_dropped(asker, old asker, condition)
+    :their_mark(mark) => has_come_to_tolerate(asker, old asker, mark)
+    :their_condition(_) | :my_mark(_) => identical(asker, old asker)
+  }
+
+  claim every index, candidate in candidates {
+    match demand {
+      :their_condition(condition) => has_dropped(candidate, (old candidates)[index], condition)
+      :my_mark(mark) => has_come_to_tolerate(candidate, (old candidates)[index], mark)
+      :my_condition(_) | :their_mark(_) => identical(candidate, (old candidates)[index])
+    }
+  }
+
   match demand {
-    :my_condition(condition) => asker.conditions.swap_remove(condition)
+    :my_condition(condition) => asker.drop_condition(condition)
     :their_condition(condition) => for edit candidate in candidates {
-      candidate.conditions.swap_remove(condition)
+      candidate.drop_condition(condition)
     }
     :my_mark(mark) => for edit candidate in candidates { candidate.tolerate(mark) }
     :their_mark(mark) => asker.tolerate(mark)
+  }
+}
+
+// This keeps the order of the other conditions, since that breaks ties among findings.
+fn Party.drop_condition(edit self, condition: Condition) {
+  claim has_dropped(self, old self, condition)
+
+  if @conditions.has(condition) { @conditions.retain(other => other != condition) }
+}
+
+pub spec fn has_dropped(after: Party, before: Party, dropped: Condition) -> Bool {
+  identical(after, Party { ..before, conditions: after.conditions })
+    and after.conditions.keys() == before.conditions.keys().filter(other => other != dropped)
+}
+
+pub spec fn has_come_to_tolerate(after: Party, before: Party, mark: Text) -> Bool {
+  identical(after, Party { ..before, tolerations: after.tolerations }) and every name: Text {
+    after.tolerations.has(name) == (name == mark or before.tolerations.has(name))
   }
 }
 

@@ -1,4 +1,4 @@
-import matchmaker { Demand, Party, drop_demand, is_match, my, their, unmet_demands }
+import matchmaker { Demand, Party, drop_demand, explain, is_match, my, their, unmet_demands }
 import ./cluster { job, machine, machine_for }
 
 // A job and a machine that are kept apart by one demand of each kind.
@@ -50,4 +50,35 @@ test "a condition that both sides make is two demands" {
   var candidates = [candidate]
   drop_demand(:my_condition(condition), edit asker, edit candidates)
   expect unmet_demands(asker, candidates[0]).keys() == [Demand.their_condition(condition)]
+}
+
+test "dropping a demand changes nothing else about either side" {
+  var (request, offer) = mismatched_pair()
+  request.prefer(their("memory_gb").at_least(my("memory_gb")), 3)
+  offer.prefer(their("team").equals("speech"), 4)
+  offer.set("rack", 7)
+
+  var asker = copy request, candidates = [copy offer]
+  demand = demands_between_them()[each(0..4)]
+  drop_demand(demand, edit asker, edit candidates)
+  match demand {
+    :my_condition(_) => request.conditions = Set()
+    :their_condition(_) => offer.conditions = Set()
+    :my_mark(_) => offer.tolerate("untrusted")
+    :their_mark(_) => request.tolerate("preemptible")
+  }
+
+  expect asker == request and candidates[0] == offer
+}
+
+test "after a condition is dropped, the others are still reported in the order they were stated" {
+  (a, b, c) = (their("a").is_present(), their("b").is_present(), their("c").is_present())
+  var party = Party("picky")
+  for condition in [a, b, c] { party.need(condition) }
+
+  var asker = copy party, candidates = [party]
+  drop_demand(:my_condition(a), edit asker, edit candidates)
+  drop_demand(:their_condition(a), edit asker, edit candidates)
+  expect explain(asker, candidates).findings.map(finding => finding.demand)
+    == [Demand.my_condition(b), :my_condition(c), :their_condition(b), :their_condition(c)]
 }
