@@ -21,4 +21,5 @@
 - A condition that a party states twice counts once, but a preference that's stated twice adds its weight twice.
 - Conditions are the same demand only if they're written the same way. One that uses `my` is the same demand for every candidate that makes it, whatever their own values are.
 - Findings that removed equally many keep the order in which they came up: the asker's conditions, and then the rest by candidate.
+- Suggestions with equal gains keep the order of the findings, so the one that removed more comes first.
 - Matching reserves nothing, so one offer can be a partner of many requests. An asker that's among its own candidates is treated like any other.

@@ -25,6 +25,10 @@ pub fn explain(asker: Party, candidates: [Party]) -> Explanation {
     }
   }
 
+  claim every finding in result.findings { is_worth_reporting(finding.demand, asker, candidates) }
+  claim result.findings.all_distinct(finding => finding.demand)
+  claim result.findings.sorted((a, b) => a.removed > b.removed)
+
   var findings = tally(asker, candidates)
     .map((demand, counts) => Finding { demand, removed: counts.removed, gain: counts.gain })
   findings.sort_by_int(finding => -finding.removed)
@@ -32,10 +36,21 @@ pub fn explain(asker: Party, candidates: [Party]) -> Explanation {
 }
 
 // Returns the demands that would each gain some partners if dropped alone, largest gain first.
+// Those with equal gains keep the order of the findings.
 pub fn Explanation.suggestions(self) -> List<Finding> {
   claim every finding in result { finding.gain > 0 and @findings.has(finding) }
   claim every finding in @findings { finding.gain <= 0 or result.has(finding) }
   claim every i in 1..result.size { result[i - 1].gain >= result[i].gain }
+  claim if @findings.all_distinct(finding => finding.demand) {
+    result.all_distinct(finding => finding.demand)
+  }
+
+  claim every later in 0..result.size {
+    every earlier in 0..later {
+      result[earlier].gain != result[later].gain
+        or appears_before(@findings, result[earlier], result[later])
+    }
+  }
 
   var helpful = @findings.filter(finding => finding.gain > 0)
   helpful.sort_with((a, b) => a.gain > b.gain)

@@ -59,6 +59,20 @@ test "each suggestion gains what it says, and the largest gain comes first" {
   }
 }
 
+test "suggestions with equal gains keep the order of the findings" {
+  machines = [
+    machine_for("speech", 64),
+    machine_for("ads", 64),
+    machine_for("search", 64),
+    machine_for("search", 8),
+  ]
+  expect explain(job("vision", 64), machines).suggestions() == [
+    Finding { demand: :their_condition(their("team").equals("search")), removed: 2, gain: 1 },
+    Finding { demand: :their_condition(their("team").equals("speech")), removed: 1, gain: 1 },
+    Finding { demand: :their_condition(their("team").equals("ads")), removed: 1, gain: 1 },
+  ]
+}
+
 test "nothing is suggested if every candidate fails two demands" {
   expect explain(job("vision", 64), [machine_for("speech", 8)]).suggestions().is_empty()
 }
