@@ -20,6 +20,6 @@
 - One item of another kind is enough to fail `is_none_of` or `excludes`, so 64 isn't none of `[32, "64"]`. An empty list passes both, whatever it's compared with.
 - A condition that a party states twice counts once, but a preference that's stated twice adds its weight twice.
 - Conditions are the same demand only if they're written the same way. One that uses `my` is the same demand for every candidate that makes it, whatever their own values are.
-- Findings that removed equally many keep the order in which they came up: the asker's conditions, and then the rest by candidate.
+- Findings that removed equally many keep the order in which they came up: the asker's conditions, and then the rest by candidate. For one candidate, that's its conditions, the asker's marks and then its own marks, each in the order they were stated.
 - Suggestions with equal gains keep the order of the findings, so the one that removed more comes first.
 - Matching reserves nothing, so one offer can be a partner of many requests. An asker that's among its own candidates is treated like any other.

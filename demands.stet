@@ -9,13 +9,19 @@ pub type Demand =
   | my_mark(Text)
   | their_mark(Text)
 
-// Returns every demand that keeps the two apart, so it's empty if they match.
+// Returns every demand that keeps the two apart, so it's empty if they match. Its order breaks ties
+// among findings.
 pub fn unmet_demands(asker: Party, candidate: Party) -> Set<Demand> {
   claim every demand: Demand { result.has(demand) == blocks(demand, asker, candidate) }
   claim result.is_empty() == are_partners(asker, candidate)
+  claim result.keys() == blocking_demands(asker, candidate)
 
   var unmet = Set<Demand>()
   for condition in asker.conditions {
+    invariant unmet.keys()
+      == visited(asker.conditions, _rest)
+        .map(stated => Demand.my_condition(stated))
+        .filter(demand => blocks(demand, asker, candidate))
     invariant every demand: Demand {
       is_checked = demand is :my_condition(asked) and not _rest.has(asked)
       unmet.has(demand) == (is_checked and blocks(demand, asker, candidate))
@@ -26,7 +32,13 @@ pub fn unmet_demands(asker: Party, candidate: Party) -> Set<Demand> {
     }
   }
 
+  spec after_my_conditions = unmet.keys()
   for condition in candidate.conditions {
+    invariant unmet.keys()
+      == after_my_conditions
+        + visited(candidate.conditions, _rest)
+          .map(stated => Demand.their_condition(stated))
+          .filter(demand => blocks(demand, asker, candidate))
     invariant every demand: Demand {
       is_checked =
         demand is :my_condition(_) or (demand is :their_condition(asked) and not _rest.has(asked))
@@ -38,7 +50,13 @@ pub fn unmet_demands(asker: Party, candidate: Party) -> Set<Demand> {
     }
   }
 
+  spec after_conditions = unmet.keys()
   for mark in asker.marks {
+    invariant unmet.keys()
+      == after_conditions
+        + visited(asker.marks, _rest)
+          .map(stated => Demand.my_mark(stated))
+          .filter(demand => blocks(demand, asker, candidate))
     invariant every demand: Demand {
       is_checked = demand is :my_condition(_) | :their_condition(_)
         or (demand is :my_mark(name) and not _rest.has(name))
@@ -48,7 +66,13 @@ pub fn unmet_demands(asker: Party, candidate: Party) -> Set<Demand> {
     if not candidate.tolerations.has(mark) { unmet.put(:my_mark(mark)) }
   }
 
+  spec after_my_marks = unmet.keys()
   for mark in candidate.marks {
+    invariant unmet.keys()
+      == after_my_marks
+        + visited(candidate.marks, _rest)
+          .map(stated => Demand.their_mark(stated))
+          .filter(demand => blocks(demand, asker, candidate))
     invariant every demand: Demand {
       is_checked =
         demand is not :their_mark(_) or (demand is :their_mark(name) and not _rest.has(name))
@@ -128,6 +152,21 @@ pub spec fn blocks(demand: Demand, asker: Party, candidate: Party) -> Bool {
     :my_mark(mark) => asker.marks.has(mark) and not candidate.tolerations.has(mark)
     :their_mark(mark) => candidate.marks.has(mark) and not asker.tolerations.has(mark)
   }
+}
+
+// The demands that keep the two apart: conditions before marks, the asker's before the candidate's,
+// and otherwise as they were stated.
+pub spec fn blocking_demands(asker: Party, candidate: Party) -> [Demand] {
+  stated = asker.conditions.keys().map(condition => Demand.my_condition(condition))
+    + candidate.conditions.keys().map(condition => Demand.their_condition(condition))
+    + asker.marks.keys().map(mark => Demand.my_mark(mark))
+    + candidate.marks.keys().map(mark => Demand.their_mark(mark))
+  stated.filter(demand => blocks(demand, asker, candidate))
+}
+
+// The keys that a loop over a Set has been through, in order.
+spec fn visited<K: Key + Copy>(keys: Set<K>, rest: SpecSet<K>) -> [K] {
+  keys.keys().first_items(max(keys.size - rest.size(), 0))
 }
 
 internal proof fn only_demands_keep_a_pair_apart(asker: Party, candidate: Party) {

@@ -6,7 +6,7 @@ part of matchmaker
 pub data Finding { demand: Demand, removed: Int, gain: Int }
 
 // The findings are for each of the asker's conditions, and every other demand that removed anyone.
-// Those that removed the most come first.
+// Those that removed the most come first, and ties keep the order in which they came up.
 pub data Explanation { candidate_count: Size, findings: List<Finding> }
 
 type Tally { removed: Int = 0, gain: Int = 0 }
@@ -28,6 +28,13 @@ pub fn explain(asker: Party, candidates: [Party]) -> Explanation {
   claim every finding in result.findings { is_worth_reporting(finding.demand, asker, candidates) }
   claim result.findings.all_distinct(finding => finding.demand)
   claim result.findings.sorted((a, b) => a.removed > b.removed)
+  claim every later in 0..result.findings.size {
+    every earlier in 0..later {
+      (a, b) = (result.findings[earlier], result.findings[later])
+      a.removed != b.removed
+        or appears_before(demands_as_they_come_up(asker, candidates), a.demand, b.demand)
+    }
+  }
 
   var findings = tally(asker, candidates)
     .map((demand, counts) => Finding { demand, removed: counts.removed, gain: counts.gain })
@@ -59,9 +66,12 @@ pub fn Explanation.suggestions(self) -> List<Finding> {
 
 fn tally(asker: Party, candidates: [Party]) -> Map<Demand, Tally> {
   claim every demand: Demand { is_tallied(demand, result, asker, candidates) }
+  claim result.keys() == demands_as_they_come_up(asker, candidates)
 
   var tallies = Map<Demand, Tally>()
   for condition in asker.conditions {
+    invariant tallies.keys()
+      == visited(asker.conditions, _rest).map(asked => Demand.my_condition(asked))
     invariant every demand: Demand {
       is_listed =
         demand is :my_condition(asked) and asker.conditions.has(asked) and not _rest.has(asked)
@@ -73,6 +83,7 @@ fn tally(asker: Party, candidates: [Party]) -> Map<Demand, Tally> {
 
   for index, candidate in candidates {
     invariant every demand: Demand { is_tallied(demand, tallies, asker, candidates[..index]) }
+    invariant tallies.keys() == demands_as_they_come_up(asker, candidates[..index])
 
     unmet = unmet_demands(asker, candidate)
     prove every demand in unmet { (unmet.size == 1) == blocks_alone(demand, asker, candidate) }
@@ -88,7 +99,10 @@ fn count_candidate(edit tallies: Map<Demand, Tally>, unmet: Set<Demand>) {
     is_counted(demand, old tallies, tallies, unmet.has(demand), unmet.size == 1)
   }
 
+  claim tallies.keys() == with_new((old tallies).keys(), unmet.keys())
+
   for demand in unmet {
+    invariant tallies.keys() == with_new((old tallies).keys(), visited(unmet, _rest))
     invariant every other: Demand {
       is_counted(
         other,
@@ -149,4 +163,16 @@ pub spec fn blocks_alone(demand: Demand, asker: Party, candidate: Party) -> Bool
 pub spec fn is_worth_reporting(demand: Demand, asker: Party, candidates: [Party]) -> Bool {
   (demand is :my_condition(condition) and asker.conditions.has(condition))
     or removed_by(demand, asker, candidates) > 0
+}
+
+// The asker's conditions, and then each other demand at the first candidate that it removes.
+pub spec fn demands_as_they_come_up(asker: Party, candidates: [Party]) -> [Demand] {
+  last =
+    candidates.last() else return asker.conditions.keys().map(asked => Demand.my_condition(asked))
+  earlier = demands_as_they_come_up(asker, candidates[..candidates.size - 1])
+  with_new(earlier, blocking_demands(asker, last))
+}
+
+spec fn with_new(seen: [Demand], more: [Demand]) -> [Demand] {
+  seen + more.filter(demand => not seen.has(demand))
 }

@@ -22,6 +22,27 @@ test "the asker's conditions are reported even if they removed nobody" {
   expect explain(job("vision", 8), [machine_for("vision", 8)]).findings == unhurt
 }
 
+test "findings that removed equally many are in the order in which they came up" {
+  var request = job("vision", 64), first = machine_for("speech", 64)
+  request.need(their("rack").is_absent())
+  request.mark("untrusted")
+  first.mark("preemptible")
+  first.mark("loud")
+
+  var second = machine_for("ads", 8)
+  second.set("rack", 7)
+  second.tolerate("untrusted")
+  expect explain(request, [first, second]).findings.map(finding => finding.demand) == [
+    Demand.my_condition(enough_memory()),
+    :my_condition(their("rack").is_absent()),
+    :their_condition(their("team").equals("speech")),
+    :my_mark("untrusted"),
+    :their_mark("preemptible"),
+    :their_mark("loud"),
+    :their_condition(their("team").equals("ads")),
+  ]
+}
+
 test "a condition that's stated twice is one demand" {
   var request = job("vision", 8)
   request.need(their("memory_gb").at_least(64))
