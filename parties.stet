@@ -14,24 +14,61 @@ pub data Party {
 
 pub data Preference { condition: Condition, weight: Int }
 
-pub fn Party.new(name: Str) -> Party { Party { name } }
+pub fn Party.new(name: Str) -> Party {
+  claim result.name == name and result.attributes.is_empty() and result.preferences.is_empty()
+  claim result.conditions.is_empty() and result.marks.is_empty() and result.tolerations.is_empty()
+
+  Party { name }
+}
 
 // Gives an attribute a value, in place of any that it had.
-pub fn Party.set(edit self, name: Str, value: any ToValue) { @attributes[name] = value.to_value() }
+pub fn Party.set(edit self, name: Str, value: any ToValue) {
+  claim @attributes.get(name) == value.to_value()
+  claim every other: Text {
+    other == name or @attributes.get(other) == (old @attributes).get(other)
+  }
+
+  claim identical(self, Party { ..old self, attributes: @attributes })
+
+  @attributes[name] = value.to_value()
+}
 
 // Adds a condition that every partner has to meet.
-pub fn Party.need(edit self, take condition: Condition) { @conditions.put(condition) }
+pub fn Party.need(edit self, take condition: Condition) {
+  claim has_added(@conditions, old @conditions, old condition)
+  claim identical(self, Party { ..old self, conditions: @conditions })
+
+  @conditions.put(condition)
+}
 
 // Adds the weight to the score of each partner that meets the condition. A negative weight moves
 // those partners down the list, but never off it.
 pub fn Party.prefer(edit self, take condition: Condition, weight: Int = 1) {
+  claim @preferences == old @preferences + [Preference { condition: old condition, weight }]
+  claim identical(self, Party { ..old self, preferences: @preferences })
+
   @preferences.push(Preference { condition, weight })
 }
 
 // Adds a warning mark, which every partner has to tolerate by name.
-pub fn Party.mark(edit self, mark: Str) { @marks.add(mark) }
+pub fn Party.mark(edit self, mark: Str) {
+  claim has_added(@marks, old @marks, mark)
+  claim identical(self, Party { ..old self, marks: @marks })
 
-pub fn Party.tolerate(edit self, mark: Str) { @tolerations.add(mark) }
+  @marks.add(mark)
+}
+
+pub fn Party.tolerate(edit self, mark: Str) {
+  claim has_added(@tolerations, old @tolerations, mark)
+  claim identical(self, Party { ..old self, tolerations: @tolerations })
+
+  @tolerations.add(mark)
+}
+
+// A new key goes last, and one that's stated again keeps its place.
+pub spec fn has_added<K: Key + Copy>(after: Set<K>, before: Set<K>, key: K) -> Bool {
+  after.keys() == if before.has(key) { before.keys() } else { before.keys() + [key] }
+}
 
 // Whether each party meets the other's conditions and tolerates the other's marks.
 pub fn is_match(a: Party, b: Party) -> Bool {

@@ -1,6 +1,7 @@
 // The rules that are about more than one call. This file is only here for its proofs, and the
 // package's users can't import it.
 import ./matchmaker { Attributes, Comparison, Demand, Operator, Party, Preference, ToValue, Value }
+import ./matchmaker { Condition, Operand, ToOperand, all_of, any_of, my, their }
 import ./matchmaker { are_partners, blocks_alone, compares, removed_only_by }
 import ./matchmaker { drop_demand, explain, is_match, partners, only_demands_keep_a_pair_apart }
 
@@ -86,6 +87,31 @@ spec fn are_ordered(a: Value, b: Value, is_less: Bool, is_equal: Bool, is_greate
     and compares(a, :at_least, b) == (is_greater or is_equal)
 }
 
+// Each way of writing a condition makes the one that it's named for.
+pub proof fn conditions_are_as_written(
+  name: Text,
+  operator: Operator,
+  operand: Operand,
+  inner: List<Condition>,
+) {
+  claim Condition.compare(Comparison { attribute: name, operator, operand }) == match operator {
+    :equals => their(name).equals(operand)
+    :differs_from => their(name).differs_from(operand)
+    :below => their(name).below(operand)
+    :at_most => their(name).at_most(operand)
+    :above => their(name).above(operand)
+    :at_least => their(name).at_least(operand)
+    :is_one_of => their(name).is_one_of(operand)
+    :is_none_of => their(name).is_none_of(operand)
+    :includes => their(name).includes(operand)
+    :excludes => their(name).excludes(operand)
+  }
+
+  claim their(name).is_present() == :present(name) and their(name).is_absent() == :absent(name)
+  claim any_of(inner) == :any_of(inner) and all_of(inner) == :all_of(inner)
+  claim my(name) == :my(name)
+}
+
 // No change to either side's preferences makes or breaks a match.
 pub proof fn preferences_decide_no_match(
   a: Party,
@@ -95,6 +121,14 @@ pub proof fn preferences_decide_no_match(
 ) {
   claim is_match(Party { ..a, preferences: for_a }, Party { ..b, preferences: for_b })
     == is_match(a, b)
+}
+
+// A preference that's given no weight adds 1 to the score.
+pub fn weight_is_one_by_default(take party: Party, condition: Condition) -> Bool {
+  claim result
+
+  party.prefer(condition)
+  party.preferences.last() is some(added) and added.weight == 1
 }
 
 // Dropping a suggested demand gains exactly the number of partners reported.

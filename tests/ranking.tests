@@ -18,6 +18,15 @@ test "partners are listed by the total weight of the preferences that they meet"
   ]
 }
 
+test "a preference weighs 1 unless it says otherwise, and counts each time that it's stated" {
+  var request = job("vision", 8)
+  request.prefer(their("memory_gb").above(8))
+  expect partners(request, [machine(9)])[0].score == 1
+
+  request.prefer(their("memory_gb").above(8))
+  expect partners(request, [machine(9)])[0].score == 2
+}
+
 test "a tie goes to the partner that prefers the asker, and then to the earlier one" {
   var request = job("vision", 8), keen = machine(8)
   request.prefer(their("memory_gb").above(8))
