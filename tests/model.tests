@@ -1,24 +1,47 @@
 // Compares the package with a plain model that's written from the spec. The world is small, so that
 // generated parties often share attributes, conditions and marks.
-import matchmaker { Condition, Demand, Party, drop_demand, explain, find, my, partners, their }
+import matchmaker { Condition, Demand, Finding, Operator, Party }
+import matchmaker { all_of, any_of, drop_demand, explain, find, my, partners, their }
+import ./samples { Sample, written }
 
 type Level = Int where 0 <= it <= 2
 type Warning = loud | slow
 
-// Each side has a single attribute, its level, which may be missing.
-type Wish = at_least(Level) | other_than(Level) | above_mine | unknown
+// Each side has a level and a kit, and either may be missing. A kit is a value of any kind. Wishes
+// about the level are granted more often, so that there are partners to put in order.
+type Check =
+  | at_least(Level)
+  | other_than(Level)
+  | above_mine
+  | unknown
+  | has_kit
+  | kit_against(Operator, Sample)
+  | kit_against_mine(Operator)
+
+type Wish = just(Check) | either(Check, Check) | both(Check, Check)
 type Trait = needs(Wish) | prefers(Wish, i8) | marked(Warning) | tolerates(Warning)
-type Side { level: Level?, first: Trait?, second: Trait?, third: Trait? }
+type Side { level: Level?, kit: Sample?, first: Trait?, second: Trait?, third: Trait? }
 
 fn Side.traits(self) -> List<Trait> { [@first, @second, @third].filter_map(slot => slot) }
 
+fn Side.is_passed(self, check: Check, other: Side) -> Bool {
+  match check {
+    :at_least(limit) => other.level is some(level) and level >= limit
+    :other_than(unwanted) => other.level is some(level) and level != unwanted
+    :above_mine => other.level is some(level) and @level is some(mine) and level > mine
+    :unknown => other.level is none
+    :has_kit => other.kit is not none
+    :kit_against(operator, wanted) => other.kit is some(kit) and kit.passes(operator, wanted)
+    :kit_against_mine(operator) =>
+      other.kit is some(kit) and @kit is some(mine) and kit.passes(operator, mine)
+  }
+}
+
 fn Side.is_granted(self, wish: Wish, other: Side) -> Bool {
-  level = other.level else return wish is :unknown
   match wish {
-    :at_least(limit) => level >= limit
-    :other_than(unwanted) => level != unwanted
-    :above_mine => @level is some(mine) and level > mine
-    :unknown => false
+    :just(check) => @is_passed(check, other)
+    :either(a, b) => @is_passed(a, other) or @is_passed(b, other)
+    :both(a, b) => @is_passed(a, other) and @is_passed(b, other)
   }
 }
 
@@ -48,17 +71,25 @@ fn model_partners(asker: Side, sides: [Side]) -> List<Int> {
   found.sorted_by(index => (-asker.score(sides[index]), -sides[index].score(asker)))
 }
 
-// The demands that each candidate fails, in the package's terms.
+// The demands that each candidate fails, in the package's terms and in the order that NOTES.md
+// gives.
 fn model_failures(asker: Side, sides: [Side]) -> List<Set<Demand>> {
   sides.map(side => {
+    (mine, theirs) = (asker.complaints(side), side.complaints(asker))
     var failed = Set<Demand>()
-    for held in asker.complaints(side) {
+    for held in mine {
       if held is :needs(wish) { failed.put(:my_condition(wish.condition())) }
+    }
+
+    for held in theirs {
+      if held is :needs(wish) { failed.put(:their_condition(wish.condition())) }
+    }
+
+    for held in mine {
       if held is :marked(warning) { failed.put(:my_mark(warning.name)) }
     }
 
-    for held in side.complaints(asker) {
-      if held is :needs(wish) { failed.put(:their_condition(wish.condition())) }
+    for held in theirs {
       if held is :marked(warning) { failed.put(:their_mark(warning.name)) }
     }
 
@@ -66,18 +97,50 @@ fn model_failures(asker: Side, sides: [Side]) -> List<Set<Demand>> {
   })
 }
 
-fn Wish.condition(self) -> Condition {
+fn model_findings(asker: Side, sides: [Side]) -> List<Finding> {
+  failures = model_failures(asker, sides)
+  var demands = List<Demand>()
+  for held in asker.traits() {
+    if held is :needs(wish) { demands.push_unique(:my_condition(wish.condition())) }
+  }
+
+  for failed in failures {
+    for demand in failed { demands.push_unique(demand) }
+  }
+
+  findings = demands.map(demand => Finding {
+    demand,
+    removed: failures.count(failed => failed.has(demand)),
+    gain: failures.count(failed => failed.keys() == [demand]),
+  })
+
+  findings.sorted_by(finding => -finding.removed)
+}
+
+fn Check.condition(self) -> Condition {
   match self {
     :at_least(limit) => their("level").at_least(Int(limit))
     :other_than(unwanted) => their("level").differs_from(Int(unwanted))
     :above_mine => their("level").above(my("level"))
     :unknown => their("level").is_absent()
+    :has_kit => their("kit").is_present()
+    :kit_against(operator, wanted) => written("kit", operator, :value(wanted.value()))
+    :kit_against_mine(operator) => written("kit", operator, my("kit"))
+  }
+}
+
+fn Wish.condition(self) -> Condition {
+  match self {
+    :just(check) => check.condition()
+    :either(a, b) => any_of([a.condition(), b.condition()])
+    :both(a, b) => all_of([a.condition(), b.condition()])
   }
 }
 
 fn Side.party(self) -> Party {
   var party = Party("")
   if @level is some(level) { party.set("level", Int(level)) }
+  if @kit is some(kit) { party.set("kit", kit.value()) }
   for held in @traits() {
     match held {
       :needs(wish) => party.need(wish.condition())
@@ -99,22 +162,15 @@ test "the partners and their order are the model's" (asker: Side, sides: List<Si
   }
 }
 
-test "each demand is reported once, with the model's counts" (asker: Side, sides: List<Side>) {
-  failures = model_failures(asker, sides)
-  var expected = Set<Demand>()
-  for failed in failures { expected.add_all(failed) }
-  for held in asker.traits() {
-    if held is :needs(wish) { expected.put(:my_condition(wish.condition())) }
-  }
-
-  findings = explain(asker.party(), sides.map(side => side.party())).findings
-  expect findings.size == expected.size
-  expect Set.of(findings.map(finding => finding.demand)) == expected
-  expect findings.map(finding => -finding.removed).is_sorted()
-  for finding in findings {
-    expect finding.removed == failures.count(failed => failed.has(finding.demand))
-    expect finding.gain == failures.count(failed => failed.keys() == [finding.demand])
-  }
+test "the findings, the suggestions and their orders are the model's" (
+  asker: Side,
+  sides: List<Side>,
+) {
+  expected = model_findings(asker, sides)
+  explanation = explain(asker.party(), sides.map(side => side.party()))
+  expect explanation.findings == expected
+  expect explanation.suggestions()
+    == expected.filter(finding => finding.gain > 0).sorted_by(finding => -finding.gain)
 }
 
 test "dropping a demand gains what was reported, and loses nobody" (
