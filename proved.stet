@@ -2,7 +2,7 @@
 // package's users can't import it.
 import ./matchmaker { Attributes, Comparison, Demand, Operator, Party, Preference, ToValue, Value }
 import ./matchmaker { Condition, Operand, ToOperand, all_of, any_of, my, their }
-import ./matchmaker { are_partners, blocks_alone, compares, removed_only_by }
+import ./matchmaker { are_partners, blocks_alone, compares, preferred_weight, removed_only_by }
 import ./matchmaker { drop_demand, explain, is_match, partners, only_demands_keep_a_pair_apart }
 
 pub proof fn either_side_gets_the_same_answer(a: Party, b: Party) {
@@ -147,6 +147,30 @@ pub fn helpful_demand_is_suggested(asker: Party, candidates: [Party], demand: De
 
   if gain_from_dropping(demand, asker, candidates) == 0 { return true }
   explain(asker, candidates).suggestions().any(suggestion => suggestion.demand == demand)
+}
+
+// Nobody loses a partner by following a suggestion, or finds that either side's score has moved.
+pub fn dropping_costs_nothing(
+  demand: Demand,
+  asker: Party,
+  candidates: [Party],
+  pick: Size,
+) -> ProofOnly<Bool> {
+  require pick < candidates.size
+  claim result
+
+  var relaxed_asker = asker, relaxed = copy candidates
+  drop_demand(demand, edit relaxed_asker, edit relaxed)
+
+  proof only_demands_keep_a_pair_apart(asker, candidates[pick])
+  proof only_demands_keep_a_pair_apart(relaxed_asker, relaxed[pick])
+  proof_only(
+    (not are_partners(asker, candidates[pick]) or are_partners(relaxed_asker, relaxed[pick]))
+      and preferred_weight(relaxed_asker, relaxed[pick])
+        == preferred_weight(asker, candidates[pick])
+      and preferred_weight(relaxed[pick], relaxed_asker)
+        == preferred_weight(candidates[pick], asker)
+  )
 }
 
 // Drops the demand for real, and matches again.
