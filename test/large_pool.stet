@@ -30,7 +30,11 @@ fn main() {
   confirm("findings", explanation.findings.size, pool_size + 1)
   confirm("suggestions", suggestions.size, pool_size / 2)
 
+  drop_demand(suggestions[0].demand, edit job, edit machines)
+  confirm("partners after the first suggestion", partners(job, machines).size, 1)
+
   job.set("is_urgent", true)
+  resumed = Clock.monotonic()
   matches = partners(job, machines)
   matched = Clock.monotonic()
   confirm("partners", matches.size, pool_size / 2)
@@ -39,5 +43,5 @@ fn main() {
   drop_demand(explanation.findings[0].demand, edit job, edit machines)
   confirm("partners with any memory", partners(job, machines).size, pool_size)
   confirm("printed lines", "{explanation}".lines().size, pool_size + pool_size / 2 + 3)
-  Console.print("explained in {explained - start}, and matched in {matched - explained}")
+  Console.print("explained in {explained - start}, and matched in {matched - resumed}")
 }

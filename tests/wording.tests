@@ -1,10 +1,29 @@
-import matchmaker { Party, all_of, any_of, explain, my, their }
+import matchmaker { Operator, Party, ToValue, all_of, any_of, explain, my, their }
 import ./cluster { job, machine, machine_for }
+import ./samples { written }
 
 expect "{their("load").below(0.5)}" == "load < 0.5"
 expect "{their("cores").equals("8")}" == `cores == "8"`
 expect "{their("cores").at_least(my("threads"))}" == "cores >= its own threads"
 expect "{their("team").is_none_of(["ads", "a\"b"])}" == `team is none of ["ads", "a\"b"]`
+
+test "each operator reads as what it means" {
+  expect Operator.all.map(operator => "{written("x", operator, :value(8.to_value()))}") == [
+    "x == 8",
+    "x != 8",
+    "x < 8",
+    "x <= 8",
+    "x > 8",
+    "x >= 8",
+    "x is one of 8",
+    "x is none of 8",
+    "x includes 8",
+    "x excludes 8",
+  ]
+}
+
+// An F64 would round this id.
+expect "{their("id").equals(9_007_199_254_740_993)}" == "id == 9007199254740993"
 
 test "nested conditions show their grouping" {
   condition = any_of([
@@ -46,5 +65,14 @@ expect "{explain(Party("job"), [machine(8)])}" == "No demand removed a candidate
 test "a mark can't add a line to an explanation" {
   var offer = machine(8)
   offer.mark("x\n  9  forged")
+  expect "{explain(Party("job"), [offer])}".lines().size == 4
+}
+
+test "nor can a condition, by its attribute or its operand" {
+  forged = "x\n  9  forged"
+  var offer = machine(8)
+  offer.need(
+    each(their(forged).is_present(), their("x").equals(forged), their("x").equals(my(forged)))
+  )
   expect "{explain(Party("job"), [offer])}".lines().size == 4
 }
