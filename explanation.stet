@@ -86,7 +86,7 @@ fn tally(asker: Party, candidates: [Party]) -> Map<Demand, Tally> {
     invariant tallies.keys() == demands_as_they_come_up(asker, candidates[..index])
 
     unmet = unmet_demands(asker, candidate)
-    prove every demand in unmet { (unmet.size == 1) == blocks_alone(demand, asker, candidate) }
+    proof only_demand_blocks_alone(unmet, asker, candidate)
     count_candidate(edit tallies, unmet)
   }
 
@@ -117,6 +117,11 @@ fn count_candidate(edit tallies: Map<Demand, Tally>, unmet: Set<Demand>) {
     counts.removed += 1
     if unmet.size == 1 { counts.gain += 1 }
   }
+}
+
+proof fn only_demand_blocks_alone(unmet: Set<Demand>, asker: Party, candidate: Party) {
+  require every demand: Demand { unmet.has(demand) == blocks(demand, asker, candidate) }
+  claim every demand in unmet { (unmet.size == 1) == blocks_alone(demand, asker, candidate) }
 }
 
 spec fn is_counted(
