@@ -162,8 +162,6 @@ pub fn dropping_costs_nothing(
   var relaxed_asker = asker, relaxed = copy candidates
   drop_demand(demand, edit relaxed_asker, edit relaxed)
 
-  proof only_demands_keep_a_pair_apart(asker, candidates[pick])
-  proof only_demands_keep_a_pair_apart(relaxed_asker, relaxed[pick])
   proof_only(
     (not are_partners(asker, candidates[pick]) or are_partners(relaxed_asker, relaxed[pick]))
       and preferred_weight(relaxed_asker, relaxed[pick])
