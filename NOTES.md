@@ -10,8 +10,9 @@
 2. A missing attribute never satisfies a comparison, not even "differs from" or "is none of".
 3. No preference, however heavy, gains me a partner or loses me one.
 4. Every partner is listed once, and none comes after one that I prefer less.
-5. I'm told exactly how many candidates each demand removed.
+5. I'm told exactly how many candidates each demand removed, and no demand is listed twice.
 6. If I drop a suggested demand, I gain exactly as many partners as I was told, and every demand that would gain me some is suggested.
+7. Dropping a demand changes nothing else about me or the candidates, so I lose no partner and no score moves.
 
 ## Other rules
 - Names of attributes and marks, and text values, are compared exactly, including case. No toleration is a wildcard.

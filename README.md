@@ -70,8 +70,8 @@ A missing attribute satisfies no comparison, not even `differs_from`, and nor do
 | `find(asker, candidates)` | The partners, or an explanation if there are none. |
 | `partners(asker, candidates)` | A `Match` for each partner, with its `index` among the candidates, its `score` and `their_score` for the asker. The highest score is first. Ties go to the higher `their_score`, and then to the earlier candidate. |
 | `explain(asker, candidates)` | An `Explanation`, even if there are partners. Each of its `findings` has a `demand`, how many candidates it `removed`, and the `gain` from dropping it. Those that removed the most are first. |
-| `explanation.suggestions()` | The findings that have a gain, largest first. |
-| `drop_demand(demand, edit asker, edit candidates)` | Drops a condition from the side that makes it, or has the other side tolerate a mark. |
+| `explanation.suggestions()` | The findings that have a gain, largest first. Ties keep the order of the findings. |
+| `drop_demand(demand, edit asker, edit candidates)` | Drops a condition from the side that makes it, or has the other side tolerate a mark. Nothing else changes. |
 | `is_match(a, b)`, `unmet_demands(asker, candidate)` | Whether one pair matches, and what keeps it apart. |
 
 A *demand* is a condition or a mark, on either side. A candidate counts as removed by every demand that it fails. One that several candidates make is a single demand, and is dropped from all of them.
@@ -80,15 +80,25 @@ Each call looks at every candidate. For a million that each had a condition of t
 
 ## What's proved
 - Two parties match exactly when each meets all of the other's conditions and tolerates all of its marks, whichever asks.
-- A comparison is never satisfied if an attribute that it names is missing, on either side.
+- Each comparison means what the table above says, for values of every kind. It's never satisfied if an attribute that it names is missing, on either side, and it never holds along with its opposite.
+- Two Ints compare as Ints do, and two floats as floats do. An Int between -2^53 and 2^53 compares with a float by its exact value.
 - No change to either side's preferences makes or breaks a match.
 - `partners` lists every partner once and nobody else, with the right scores and in the order given above. `find` gives that list unless it's empty, and then gives the explanation.
-- An explanation covers each of the asker's conditions and every other demand that removed anyone, and its counts are exact.
-- Dropping a suggested demand and matching again gains exactly the number of partners reported. Every demand that would gain some is suggested, largest gain first.
+- An explanation lists each of the asker's conditions and every other demand that removed anyone, once each, and nothing else. Its counts are exact. Those that removed the most are first, and ties are in the order that NOTES.md gives.
+- Dropping a suggested demand and matching again gains exactly the number of partners reported. Every demand that would gain some is suggested once, largest gain first, and ties keep the order of the findings.
+- `drop_demand` only removes that condition, keeping the order of the rest, or adds that toleration. So it loses no partner and moves no score.
+- `set`, `need`, `prefer`, `mark` and `tolerate` record what they're given, and change nothing else. A weight that's left out is 1. `their`, `my`, `any_of` and `all_of` make the conditions that they're named for.
+
+The proofs are about calls that return. They start from a `Value` or an `Operand`, so they leave out the conversions below. The one on `find` assumes that its call of `explain` returns.
 
 ## What's only tested
-- What each comparison says about values that are present, including an Int against a float. The proofs take those answers as given.
-- That `their`, `my`, `need` and the other calls that describe a party record what they're given.
-- That findings have no repeats and are ordered by how many they removed, and how everything is printed.
+- Turning a caller's text, Bool or list into a `Value`, and anything but `my(…)` into an `Operand`.
+- An Int beyond 2^53 against a float, which is compared with exact arithmetic around each power of two.
+- That a whole float makes the same demand as its Int, as in `at_least(64)` and `at_least(64.0)`.
+- How everything is printed, including the counts in a printed explanation, and that a name can't forge a line there.
+- That a pool of 200,000 can be matched and explained.
 
-Matching and explaining are also compared with a plain model, on generated parties. Conditions are evaluated by recursion, so one that's nested many thousands deep can run out of stack.
+Every operator is also compared with a plain model on every two of 131 small values, and so are matching and explaining, on generated parties.
+
+## What's checked at run time
+Conditions and lists are handled by recursion, so one that's nested many thousands deep can run out of stack, which panics. The counters in an explanation are checked for overflow.

@@ -21,7 +21,7 @@ pub proof fn silence_passes_no_comparison(a: Party, b: Party, comparison: Compar
   claim not is_match(a, b) and not is_match(b, a)
 }
 
-// Nobody gets past a list of what's refused by giving a value of another kind, such as "64" for 64.
+// Nobody gets past a list of what's refused by giving text for another kind, such as "64" for 64.
 pub proof fn disguise_passes_no_refusal(
   mine: Attributes,
   theirs: Attributes,
