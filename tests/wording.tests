@@ -76,3 +76,22 @@ test "nor can a condition, by its attribute or its operand" {
   )
   expect "{explain(Party("job"), [offer])}".lines().size == 4
 }
+
+test "a job isn't told that it fails a condition which it appears to meet" {
+  printed = "{explain(job("vision", 8), [machine_for("vision\u{200e}", 8)])}"
+  expect printed.lines()[1] == `  1  candidate's condition: team == "vision\u200e"`
+}
+
+test "nor that it doesn't tolerate a mark which it does" {
+  var request = Party("job"), offer = machine(8)
+  request.tolerate("spot")
+  offer.mark("spot ")
+  expect "{explain(request, [offer])}".lines()[3] == `  1  candidate's mark, not tolerated: "spot "`
+}
+
+test "a suggestion that's printed by itself can't forge a line or clear the screen" {
+  var offer = machine(8)
+  offer.mark("x\noak scores 9\u{1b}[2J")
+  expect "{explain(Party("job"), [offer]).suggestions()[0].demand}"
+    == `candidate's mark, not tolerated: "x\noak scores 9\u001b[2J"`
+}
