@@ -1,4 +1,7 @@
-import matchmaker { Operator, Party, ToValue, all_of, any_of, explain, my, their }
+import json
+import matchmaker { Demand, Explanation, Finding, Operator, Party, ToValue }
+import matchmaker { all_of, any_of, explain, my, their }
+import unicode
 import ./cluster { job, machine, machine_for }
 import ./samples { written }
 
@@ -94,4 +97,87 @@ test "a suggestion that's printed by itself can't forge a line or clear the scre
   offer.mark("x\noak scores 9\u{1b}[2J")
   expect "{explain(Party("job"), [offer]).suggestions()[0].demand}"
     == `candidate's mark, not tolerated: "x\noak scores 9\u001b[2J"`
+}
+
+// Whether a reader can see the character, and can tell it from a plain space.
+fn can_be_seen(c: Char) -> Bool {
+  unicode.is_printable(c) and not unicode.is_default_ignorable(c) and not c.is_unsafe_to_print()
+}
+
+// One demand for each place where a party's own text can be.
+fn demands_that_name(text: Str) -> List<Demand> {
+  conditions = [
+    their(text).is_present(),
+    their(text).is_absent(),
+    their(text).equals(1),
+    their("x").equals(text),
+    their("x").equals(my(text)),
+    their("x").is_one_of([text]),
+    any_of([their("x").equals(my(text))]),
+    all_of([their("x").equals(my(text)), their("x").is_present()]),
+  ]
+  conditions.flat_map(condition => [Demand.my_condition(condition), :their_condition(condition)])
+    + [Demand.my_mark(text), :their_mark(text)]
+}
+
+// Text that's made of these is hard to see, or looks like the wording around it.
+const pieces: List<Text> = [
+  "",
+  "x",
+  " ",
+  "\n",
+  "\u{a0}",
+  "\u{200e}",
+  "\u{feff}",
+  "\u{e0001}",
+  `"`,
+  `\n`,
+  `\u200e`,
+  ")",
+  ", x is present",
+  " == its own x",
+  " is present",
+]
+
+fn confirm_legible(demand: Demand) {
+  printed = "{demand}"
+  expect printed.chars.all(can_be_seen) and printed == printed.trim()
+
+  findings: List<Finding> = [Finding { demand, removed: 1, gain: 1 }]
+  lines = "{Explanation { candidate_count: 1, findings }}"
+  expect lines.lines()[1..]
+    == ["  1  {printed}", "Partners gained by dropping one demand:", "  1  {printed}"]
+}
+
+test "all of a printed demand can be seen, and it reads the same in an explanation" (
+  text: Text,
+  c: Char,
+) {
+  for demand in demands_that_name("{text}{c}") + demands_that_name("{c}") {
+    confirm_legible(demand)
+  }
+}
+
+test "no two demands print alike, however they're named" {
+  var printed = Map<Text, Demand>()
+  for first in pieces {
+    for second in pieces {
+      for demand in demands_that_name(first + second) {
+        expect printed.get_or_insert("{demand}", demand) == demand
+        confirm_legible(demand)
+      }
+    }
+  }
+}
+
+test "text with every character in it can be seen, and read back exactly" {
+  var text = ""
+  for code in 0..=0x10ffff {
+    if Char.of(u32(code)) is some(c) { text.push_char(c) }
+  }
+
+  printed = "{text.to_value()}"
+  expect printed.chars.all(can_be_seen)
+  is_read_back = json.decode<Text>(printed) == text
+  expect is_read_back
 }
