@@ -16,6 +16,7 @@
 
 ## Other rules
 - Names of attributes and marks, and text values, are compared exactly, including case. No toleration is a wildcard.
+- Text values are printed as JSON strings, with every character that can't be seen escaped. So is a name that's empty, or has such a character, a space, a quote, a comma or a parenthesis. Letters that only look alike, such as a Latin and a Cyrillic "a", are printed as they are.
 - An Int and a float are compared by their exact values, so 2 equals 2.0. NaN is neither equal to nor different from any number.
 - Two lists are neither equal nor different, even as items of another list. A single value is never taken for a list of one.
 - One item of another kind is enough to fail `is_none_of` or `excludes`, so 64 isn't none of `[32, "64"]`. An empty list passes both, whatever it's compared with.

@@ -95,7 +95,7 @@ The proofs are about calls that return. They start from a `Value` or an `Operand
 - Turning a caller's text, Bool or list into a `Value`, and anything but `my(…)` into an `Operand`.
 - An Int beyond 2^53 against a float, which is compared with exact arithmetic around each power of two.
 - That a whole float makes the same demand as its Int, as in `at_least(64)` and `at_least(64.0)`.
-- How everything is printed, including the counts in a printed explanation, and that a name can't forge a line there.
+- How everything is printed, including the counts in a printed explanation, and that no name or text can hide a character, forge a line or make two demands print the same.
 - That a pool of 200,000 can be matched and explained.
 
 Every operator is also compared with a plain model on every two of 131 small values, and so are matching and explaining, on generated parties.

@@ -6,7 +6,7 @@ pub Value is Shown {
   fn text(self) -> Text {
     match self {
       :number(amount) => "{amount}"
-      :text(text) => json.quote(text)
+      :text(text) => quoted(text)
       :flag(flag) => "{flag}"
       :list(items) => "[{items.map(item => "{item}").join(", ")}]"
     }
@@ -17,7 +17,7 @@ pub Operand is Shown {
   fn text(self) -> Text {
     match self {
       :value(value) => "{value}"
-      :my(name) => "its own {name}"
+      :my(name) => "its own {shown_name(name)}"
     }
   }
 }
@@ -26,9 +26,9 @@ pub Condition is Shown {
   fn text(self) -> Text {
     match self {
       :compare(Comparison { attribute, operator, operand }) =>
-        "{attribute} {operator.symbol} {operand}"
-      :present(name) => "{name} is present"
-      :absent(name) => "{name} is absent"
+        "{shown_name(attribute)} {operator.symbol} {operand}"
+      :present(name) => "{shown_name(name)} is present"
+      :absent(name) => "{shown_name(name)} is absent"
       :any_of(conditions) => "any of ({conditions.map(inner => "{inner}").join(", ")})"
       :all_of(conditions) => "all of ({conditions.map(inner => "{inner}").join(", ")})"
     }
@@ -40,8 +40,8 @@ pub Demand is Shown {
     match self {
       :my_condition(condition) => "asker's condition: {condition}"
       :their_condition(condition) => "candidate's condition: {condition}"
-      :my_mark(mark) => "asker's mark, not tolerated: {mark}"
-      :their_mark(mark) => "candidate's mark, not tolerated: {mark}"
+      :my_mark(mark) => "asker's mark, not tolerated: {shown_name(mark)}"
+      :their_mark(mark) => "candidate's mark, not tolerated: {shown_name(mark)}"
     }
   }
 }
@@ -63,8 +63,34 @@ pub Explanation is Shown {
   }
 }
 
-// format_table also replaces control characters, so a party can't forge a line with a name.
 fn count_table(findings: [Finding], count: fn(Finding) -> Int) -> Text {
   rows: List<List<Text>> = findings.map(finding => ["  {count(finding)}", "{finding.demand}"])
   unicode.format_table(rows, [:right]).trim_end()
+}
+
+// Names are compared exactly, so one is quoted if a reader could otherwise miss a part of it, or
+// take a part of it for the wording around it.
+fn shown_name(name: Str) -> Text {
+  is_one_word = not name.is_empty()
+    and name.chars.all(c => is_visible(c) and c is not ' ' | '"' | ',' | '(' | ')')
+  if is_one_word { name } else { quoted(name) }
+}
+
+// Returns a JSON string in which every character that can't be seen is escaped.
+fn quoted(text: Str) -> Text {
+  var shown = ""
+  for c in json.quote(text).chars {
+    if is_visible(c) {
+      shown.push_char(c)
+    } else {
+      for unit in "{c}".to_utf16() { shown.add("\\u{Int(unit).hex(4)}") }
+    }
+  }
+
+  shown
+}
+
+// The only space that counts as visible is the plain one.
+fn is_visible(c: Char) -> Bool {
+  unicode.is_printable(c) and not unicode.is_default_ignorable(c)
 }

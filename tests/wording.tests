@@ -181,3 +181,9 @@ test "text with every character in it can be seen, and read back exactly" {
   is_read_back = json.decode<Text>(printed) == text
   expect is_read_back
 }
+
+test "a name is quoted only if it has to be" {
+  name = each("kubernetes.io/arch", "c++", "mémoire", "内存")
+  expect "{their(name).is_present()}" == "{name} is present"
+  expect "{their("memory gb").at_least(my(""))}" == `"memory gb" >= its own ""`
+}
