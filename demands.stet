@@ -32,16 +32,37 @@ pub fn unmet_demands(asker: Party, candidate: Party) -> Set<Demand> {
     }
   }
 
-  spec after_my_conditions = unmet.keys()
+  others = other_unmet_demands(asker, candidate)
+  spec mine = unmet.keys()
+  for demand in others {
+    invariant unmet.keys() == mine + visited(others, _rest)
+    invariant every other: Demand {
+      unmet.has(other) == (blocks(other, asker, candidate) and not _rest.has(other))
+    }
+
+    unmet.add(demand)
+  }
+
+  proof only_demands_keep_a_pair_apart(asker, candidate)
+  unmet
+}
+
+// Returns the demands that keep the two apart, other than the asker's conditions.
+fn other_unmet_demands(asker: Party, candidate: Party) -> Set<Demand> {
+  claim every demand: Demand {
+    result.has(demand) == (demand is not :my_condition(_) and blocks(demand, asker, candidate))
+  }
+
+  claim result.keys() == other_blocking_demands(asker, candidate)
+
+  var unmet = Set<Demand>()
   for condition in candidate.conditions {
     invariant unmet.keys()
-      == after_my_conditions
-        + visited(candidate.conditions, _rest)
-          .map(stated => Demand.their_condition(stated))
-          .filter(demand => blocks(demand, asker, candidate))
+      == visited(candidate.conditions, _rest)
+        .map(stated => Demand.their_condition(stated))
+        .filter(demand => blocks(demand, asker, candidate))
     invariant every demand: Demand {
-      is_checked =
-        demand is :my_condition(_) or (demand is :their_condition(asked) and not _rest.has(asked))
+      is_checked = demand is :their_condition(asked) and not _rest.has(asked)
       unmet.has(demand) == (is_checked and blocks(demand, asker, candidate))
     }
 
@@ -58,8 +79,8 @@ pub fn unmet_demands(asker: Party, candidate: Party) -> Set<Demand> {
           .map(stated => Demand.my_mark(stated))
           .filter(demand => blocks(demand, asker, candidate))
     invariant every demand: Demand {
-      is_checked = demand is :my_condition(_) | :their_condition(_)
-        or (demand is :my_mark(name) and not _rest.has(name))
+      is_checked =
+        demand is :their_condition(_) or (demand is :my_mark(name) and not _rest.has(name))
       unmet.has(demand) == (is_checked and blocks(demand, asker, candidate))
     }
 
@@ -74,15 +95,14 @@ pub fn unmet_demands(asker: Party, candidate: Party) -> Set<Demand> {
           .map(stated => Demand.their_mark(stated))
           .filter(demand => blocks(demand, asker, candidate))
     invariant every demand: Demand {
-      is_checked =
-        demand is not :their_mark(_) or (demand is :their_mark(name) and not _rest.has(name))
+      is_checked = demand is :their_condition(_) | :my_mark(_)
+        or (demand is :their_mark(name) and not _rest.has(name))
       unmet.has(demand) == (is_checked and blocks(demand, asker, candidate))
     }
 
     if not asker.tolerations.has(mark) { unmet.put(:their_mark(mark)) }
   }
 
-  proof only_demands_keep_a_pair_apart(asker, candidate)
   unmet
 }
 
@@ -128,7 +148,10 @@ pub fn drop_demand(demand: Demand, edit asker: Party, edit candidates: [Party]) 
 fn Party.drop_condition(edit self, condition: Condition) {
   claim has_dropped(self, old self, condition)
 
-  if @conditions.has(condition) { @conditions.retain(other => other != condition) }
+  // `has` would hash all of a long condition for each candidate, where == stops at a difference.
+  if @conditions.any(other => other == condition) {
+    @conditions.retain(other => other != condition)
+  }
 }
 
 pub spec fn has_dropped(after: Party, before: Party, dropped: Condition) -> Bool {
@@ -157,8 +180,16 @@ pub spec fn blocks(demand: Demand, asker: Party, candidate: Party) -> Bool {
 // The demands that keep the two apart: conditions before marks, the asker's before the candidate's,
 // and otherwise as they were stated.
 pub spec fn blocking_demands(asker: Party, candidate: Party) -> [Demand] {
+  blocking_conditions(asker, candidate) + other_blocking_demands(asker, candidate)
+}
+
+spec fn blocking_conditions(asker: Party, candidate: Party) -> [Demand] {
   stated = asker.conditions.keys().map(condition => Demand.my_condition(condition))
-    + candidate.conditions.keys().map(condition => Demand.their_condition(condition))
+  stated.filter(demand => blocks(demand, asker, candidate))
+}
+
+spec fn other_blocking_demands(asker: Party, candidate: Party) -> [Demand] {
+  stated = candidate.conditions.keys().map(condition => Demand.their_condition(condition))
     + asker.marks.keys().map(mark => Demand.my_mark(mark))
     + candidate.marks.keys().map(mark => Demand.their_mark(mark))
   stated.filter(demand => blocks(demand, asker, candidate))

@@ -85,18 +85,76 @@ fn tally(asker: Party, candidates: [Party]) -> Map<Demand, Tally> {
     invariant every demand: Demand { is_tallied(demand, tallies, asker, candidates[..index]) }
     invariant tallies.keys() == demands_as_they_come_up(asker, candidates[..index])
 
-    unmet = unmet_demands(asker, candidate)
-    proof only_demand_blocks_alone(unmet, asker, candidate)
-    count_candidate(edit tallies, unmet)
+    count_candidate(edit tallies, asker, candidate)
   }
 
   tallies
 }
 
-// Counts one candidate, given the demands that rule it out.
-fn count_candidate(edit tallies: Map<Demand, Tally>, unmet: Set<Demand>) {
+// Counts one candidate under each demand that rules it out.
+fn count_candidate(edit tallies: Map<Demand, Tally>, asker: Party, candidate: Party) {
+  proved require starts_with_conditions(tallies.keys(), asker)
   claim every demand: Demand {
-    is_counted(demand, old tallies, tallies, unmet.has(demand), unmet.size == 1)
+    is_counted(
+      demand,
+      old tallies,
+      tallies,
+      blocks(demand, asker, candidate),
+      blocks_alone(demand, asker, candidate),
+    )
+  }
+
+  claim tallies.keys() == with_new((old tallies).keys(), blocking_demands(asker, candidate))
+
+  failures =
+    asker.conditions.map(condition => not condition.holds(asker.attributes, candidate.attributes))
+  others = other_unmet_demands(asker, candidate)
+  is_alone = failures.count(is_failed => is_failed) + others.size == 1
+
+  prove failures.count(is_failed => is_failed) == failure_count(asker, candidate)
+  proof only_demand_blocks_alone(others, asker, candidate)
+  spec before = tallies.keys()
+  prove every demand in blocking_conditions(asker, candidate) { before.has(demand) }
+  prove with_new(before, blocking_demands(asker, candidate)) == with_new(before, others.keys())
+  count_conditions(edit tallies, asker, failures, is_alone)
+  count_others(edit tallies, others, is_alone)
+}
+
+// The asker's conditions have the first tallies. They're found by position, since a lookup would
+// hash all of a long condition for every candidate.
+fn count_conditions(
+  edit tallies: Map<Demand, Tally>,
+  asker: Party,
+  failures: [Bool],
+  is_alone: Bool,
+) {
+  proved require starts_with_conditions(tallies.keys(), asker),
+    failures.size == asker.conditions.size
+  claim every demand: Demand {
+    is_counted(demand, old tallies, tallies, is_among_failures(demand, asker, failures), is_alone)
+  }
+
+  claim tallies.keys() == (old tallies).keys()
+
+  for position, is_failed in failures {
+    invariant tallies.keys() == (old tallies).keys()
+    invariant every demand: Demand {
+      is_counted(
+        demand,
+        old tallies,
+        tallies,
+        is_among_failures(demand, asker, failures[..position]),
+        is_alone,
+      )
+    }
+
+    if is_failed { tallies.value_at(position).add_candidate(is_alone) }
+  }
+}
+
+fn count_others(edit tallies: Map<Demand, Tally>, unmet: Set<Demand>, is_alone: Bool) {
+  claim every demand: Demand {
+    is_counted(demand, old tallies, tallies, unmet.has(demand), is_alone)
   }
 
   claim tallies.keys() == with_new((old tallies).keys(), unmet.keys())
@@ -104,24 +162,53 @@ fn count_candidate(edit tallies: Map<Demand, Tally>, unmet: Set<Demand>) {
   for demand in unmet {
     invariant tallies.keys() == with_new((old tallies).keys(), visited(unmet, _rest))
     invariant every other: Demand {
-      is_counted(
-        other,
-        old tallies,
-        tallies,
-        unmet.has(other) and not _rest.has(other),
-        unmet.size == 1,
-      )
+      is_counted(other, old tallies, tallies, unmet.has(other) and not _rest.has(other), is_alone)
     }
 
-    edit counts = tallies.get_or_insert(demand, Tally {})
-    counts.removed += 1
-    if unmet.size == 1 { counts.gain += 1 }
+    tallies.get_or_insert(demand, Tally {}).add_candidate(is_alone)
   }
 }
 
-proof fn only_demand_blocks_alone(unmet: Set<Demand>, asker: Party, candidate: Party) {
-  require every demand: Demand { unmet.has(demand) == blocks(demand, asker, candidate) }
-  claim every demand in unmet { (unmet.size == 1) == blocks_alone(demand, asker, candidate) }
+fn Tally.add_candidate(edit self, is_alone: Bool) {
+  @removed += 1
+  if is_alone { @gain += 1 }
+}
+
+proof fn only_demand_blocks_alone(others: Set<Demand>, asker: Party, candidate: Party) {
+  require every demand: Demand {
+    others.has(demand) == (demand is not :my_condition(_) and blocks(demand, asker, candidate))
+  }
+
+  claim every demand: Demand {
+    if blocks(demand, asker, candidate) {
+      (failure_count(asker, candidate) + others.size == 1) == blocks_alone(demand, asker, candidate)
+    }
+  }
+
+  spec all = blocking_conditions(asker, candidate) + others.keys()
+  prove all.size == failure_count(asker, candidate) + others.size
+  prove every demand: Demand { all.has(demand) == blocks(demand, asker, candidate) }
+  prove all.all_distinct(demand => demand)
+  prove if all.size > 1 {
+    all[0] != all[1] and blocks(all[0], asker, candidate) and blocks(all[1], asker, candidate)
+  }
+}
+
+spec fn failure_count(asker: Party, candidate: Party) -> Int {
+  asker.conditions.keys().count(asked => not is_met(asked, asker.attributes, candidate.attributes))
+}
+
+spec fn is_among_failures(demand: Demand, asker: Party, failures: [Bool]) -> Bool {
+  demand is :my_condition(asked)
+    and asker.conditions.position(asked) is some(position)
+    and position < failures.size
+    and failures[position]
+}
+
+spec fn starts_with_conditions(demands: [Demand], asker: Party) -> Bool {
+  asker.conditions.size <= demands.size and every position in 0..asker.conditions.size {
+    demands[position] == :my_condition(asker.conditions.key_at(position))
+  }
 }
 
 spec fn is_counted(
