@@ -1,20 +1,10 @@
 // A condition can be long, as a list of allowed hosts is. No call should pay for that length again
 // at each candidate, except to look through the list.
 import matchmaker { Condition, Party, all_of, any_of, drop_demand, explain, find, partners, their }
+import ./timing { confirm_speed, time_of }
 
 const pool_size = 100_000
 const long = 10_000
-
-fn time_of(work: fn()) -> Duration {
-  start = Clock.monotonic()
-  work()
-  Clock.monotonic() - start
-}
-
-// The margin is wide, since the machine may be slow or busy.
-fn confirm_speed(what: Str, actual: Duration, usual: Duration) {
-  if actual > usual * 5 + 1s { panic("{what} took {actual}, where about {usual} should do") }
-}
 
 fn machine(number: Int) -> Party {
   var party = Party("machine {number}")
