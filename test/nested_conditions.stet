@@ -1,18 +1,57 @@
-// A caller that adds one alternative at a time makes a condition that's nested as deep as it's
-// long. That should take about as long as giving them all at once.
-import matchmaker { Condition, any_of, their }
+// A caller that adds one part at a time makes a condition that's nested as deep as it's long.
+// Whatever is done with it should take about as long as if the parts were given all at once.
+import matchmaker { Condition, Party, all_of, any_of, drop_demand, explain, partners, their }
 import ./timing { confirm_speed, time_of }
 
 const depth = 20_000
 
-fn alternative(number: Int) -> Condition { their("host").equals(number) }
+type Shape = flat | any_at_end | any_at_start | all_at_end | all_at_start
+
+fn part(number: Int) -> Condition {
+  their("host").equals("machine-{number}.rack-7.north-hall.cluster.example.org")
+}
+
+fn Shape.condition(self) -> Condition {
+  var whole = part(0)
+  match self {
+    :flat => whole = any_of(List.filled_by(depth, part))
+    :any_at_end => for number in 1..depth { whole = any_of([whole, part(number)]) }
+    :any_at_start => for number in 1..depth { whole = any_of([part(number), whole]) }
+    :all_at_end => for number in 1..depth { whole = all_of([whole, part(number)]) }
+    :all_at_start => for number in 1..depth { whole = all_of([part(number), whole]) }
+  }
+
+  whole
+}
+
+fn times_of_steps(shape: Shape) -> List<(Text, Duration)> {
+  var job = Party("job"), machines = [Party("machine")]
+  [
+    ("building", time_of(() => job.need(shape.condition()))),
+    ("matching", time_of(() => _ = partners(job, machines))),
+    ("explaining", time_of(() => _ = explain(job, machines))),
+    (
+      "printing",
+      time_of(() => {
+        if "{explain(job, machines)}".count("host") != depth * 2 { panic("parts are missing") }
+      }),
+    ),
+    (
+      "dropping",
+      time_of(() => {
+        explanation = explain(job, machines)
+        drop_demand(explanation.findings[0].demand, edit job, edit machines)
+        if partners(job, machines).size != 1 { panic("no partner was gained") }
+      }),
+    ),
+  ]
+}
 
 fn main() {
-  at_once = time_of(() => _ = any_of(List.filled_by(depth, alternative)))
-  one_at_a_time = time_of(() => {
-    var allowed = any_of([])
-    for number in 0..depth { allowed = any_of([allowed, alternative(number)]) }
-  })
-
-  confirm_speed("adding alternatives one at a time", one_at_a_time, at_once)
+  usual = times_of_steps(:flat)
+  for shape in Shape.all {
+    for index, (step, actual) in times_of_steps(shape) {
+      confirm_speed("{step} {shape}", actual, usual[index].1)
+    }
+  }
 }
