@@ -10,9 +10,9 @@ pub fn their(name: Str) -> TheirAttribute { TheirAttribute { name } }
 pub fn my(name: Str) -> Operand { :my(name) }
 
 // Holds if at least one of the conditions does, so it never holds if there are none.
-pub fn any_of(conditions: [Condition]) -> Condition { :any_of(copy conditions) }
+pub fn any_of(take conditions: List<Condition>) -> Condition { :any_of(conditions) }
 
-pub fn all_of(conditions: [Condition]) -> Condition { :all_of(copy conditions) }
+pub fn all_of(take conditions: List<Condition>) -> Condition { :all_of(conditions) }
 
 pub fn TheirAttribute.is_present(self) -> Condition { :present(@name) }
 

@@ -24,15 +24,32 @@ pub Operand is Shown {
 
 pub Condition is Shown {
   fn text(self) -> Text {
-    match self {
-      :compare(Comparison { attribute, operator, operand }) =>
-        "{shown_name(attribute)} {operator.symbol} {operand}"
-      :present(name) => "{shown_name(name)} is present"
-      :absent(name) => "{shown_name(name)} is absent"
-      :any_of(conditions) => "any of ({conditions.map(inner => "{inner}").join(", ")})"
-      :all_of(conditions) => "all of ({conditions.map(inner => "{inner}").join(", ")})"
-    }
+    var shown = ""
+    write_condition(self, edit shown)
+    shown
   }
+}
+
+// Every part is added to one Text, so that a nested part isn't copied again at each level.
+fn write_condition(condition: Condition, edit shown: Text) {
+  match condition {
+    :compare(Comparison { attribute, operator, operand }) =>
+      shown.add("{shown_name(attribute)} {operator.symbol} {operand}")
+    :present(name) => shown.add("{shown_name(name)} is present")
+    :absent(name) => shown.add("{shown_name(name)} is absent")
+    :any_of(conditions) => write_group("any of", conditions, edit shown)
+    :all_of(conditions) => write_group("all of", conditions, edit shown)
+  }
+}
+
+fn write_group(title: Str, conditions: [Condition], edit shown: Text) {
+  shown.add("{title} (")
+  for index, condition in conditions {
+    if index > 0 { shown.add(", ") }
+    write_condition(condition, edit shown)
+  }
+
+  shown.add(")")
 }
 
 pub Demand is Shown {

@@ -114,3 +114,10 @@ test "conditions combine" {
   expect meets(1, any_of([no, all_of([yes, yes])]))
   expect meets(1, all_of([])) and not meets(1, any_of([]))
 }
+
+test "conditions can be combined from an array, a list or a slice, which the caller keeps" {
+  array = [their("x").is_present(), their("y").is_present()]
+  list: List<Condition> = [array[0], array[1]]
+  expect any_of(array) == :any_of(list) and any_of(list) == any_of(list[..])
+  expect all_of(array) == :all_of(list) and all_of(list) == all_of(list[..])
+}
