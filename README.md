@@ -81,20 +81,20 @@ Each call looks at every candidate. For a million that each had a condition of t
 ## What's proved
 - Two parties match exactly when each meets all of the other's conditions and tolerates all of its marks, whichever asks.
 - Each comparison means what the table above says, for values of every kind. It's never satisfied if an attribute that it names is missing, on either side, and it never holds along with its opposite.
-- Two Ints compare as Ints do, and two floats as floats do. An Int between -2^53 and 2^53 compares with a float by its exact value.
+- Two Ints compare as Ints do, and two floats as floats do. An Int between -2^53 and 2^53 compares with a float by its exact value, and makes the same demand as that float, as in `at_least(64)` and `at_least(64.0)`.
 - No change to either side's preferences makes or breaks a match.
 - `partners` lists every partner once and nobody else, with the right scores and in the order given above. `find` gives that list unless it's empty, and then gives the explanation.
 - An explanation lists each of the asker's conditions and every other demand that removed anyone, once each, and nothing else. Its counts are exact. Those that removed the most are first, and ties are in the order that NOTES.md gives.
 - Dropping a suggested demand and matching again gains exactly the number of partners reported. Every demand that would gain some is suggested once, largest gain first, and ties keep the order of the findings.
 - `drop_demand` only removes that condition, keeping the order of the rest, or adds that toleration. So it loses no partner and moves no score.
 - `set`, `need`, `prefer`, `mark` and `tolerate` record what they're given, and change nothing else. A weight that's left out is 1. `their`, `my`, `any_of` and `all_of` make the conditions that they're named for.
+- A number, text or Bool is compared just as it was given, as an attribute or in a condition. So is a list of text or of `Value`s.
 
-The proofs are about calls that return. They start from a `Value` or an `Operand`, so they leave out the conversions below. The one on `find` assumes that its call of `explain` returns.
+The proofs are about calls that return, and say nothing about how long one takes.
 
 ## What's only tested
-- Turning a caller's text, Bool or list into a `Value`, and anything but `my(…)` into an `Operand`.
+- That other lists, and arrays, keep their items. They go through the same code as the lists above.
 - An Int beyond 2^53 against a float, which is compared with exact arithmetic around each power of two.
-- That a whole float makes the same demand as its Int, as in `at_least(64)` and `at_least(64.0)`.
 - How everything is printed, including the counts in a printed explanation, and that no name or text can hide a character, forge a line or make two demands print the same.
 - That a pool of 200,000 can be matched and explained.
 

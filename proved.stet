@@ -1,7 +1,7 @@
 // The rules that are about more than one call. This file is only here for its proofs, and the
 // package's users can't import it.
 import ./matchmaker { Attributes, Comparison, Demand, Operator, Party, Preference, ToValue, Value }
-import ./matchmaker { Condition, Operand, ToOperand, all_of, any_of, my, their }
+import ./matchmaker { Condition, Number, Operand, ToOperand, all_of, any_of, my, their }
 import ./matchmaker { are_partners, blocks_alone, compares, preferred_weight, removed_only_by }
 import ./matchmaker { drop_demand, explain, is_match, partners, only_demands_keep_a_pair_apart }
 
@@ -85,6 +85,41 @@ spec fn are_ordered(a: Value, b: Value, is_less: Bool, is_equal: Bool, is_greate
     and compares(a, :at_most, b) == (is_less or is_equal)
     and compares(a, :above, b) == is_greater
     and compares(a, :at_least, b) == (is_greater or is_equal)
+}
+
+// What a caller gives is what's compared, whether it's an attribute or an operand.
+pub fn values_are_as_given(whole: Int, float: F64, text: Text, flag: Bool, value: Value) -> Bool {
+  claim result
+
+  is_given_as(whole, :number(Number.from_int(whole)))
+    and is_given_as(float, :number(Number.from_float(float)))
+    and is_given_as(text, :text(text))
+    and is_given_as(text[..], :text(text))
+    and is_given_as(flag, :flag(flag))
+    and is_given_as(value, value)
+}
+
+// A list keeps each of its items, in order.
+pub fn lists_are_as_given(items: List<Value>, texts: List<Text>, a: Value, b: Value) -> Bool {
+  claim result
+
+  is_given_as(items, :list(items))
+    and is_given_as(items[..], :list(items))
+    and is_given_as([a, b, a], :list([a, b, a]))
+    and is_given_as(texts, :list(texts.map(text => Value.text(text))))
+}
+
+fn is_given_as<T: ToValue + ToOperand>(given: T, expected: Value) -> Bool {
+  var party = Party("")
+  party.set("x", given)
+  party.attributes.get("x") == expected
+    and their("x").equals(given) == their("x").equals(Operand.value(expected))
+}
+
+// So at_least(64) and at_least(64.0) are one demand.
+pub proof fn a_whole_float_is_its_int(whole: Int) {
+  require -(1 << 53) <= whole <= 1 << 53
+  claim F64(whole).to_value() == whole.to_value()
 }
 
 // Each way of writing a condition makes the one that it's named for.
