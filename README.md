@@ -94,7 +94,7 @@ The proofs are about calls that return, and say nothing about how long one takes
 
 ## What's only tested
 - That other lists, and arrays, keep their items. They go through the same code as the lists above.
-- An Int beyond 2^53 against a float, which is compared with exact arithmetic around each power of two.
+- An Int beyond 2^53 against a float, which is compared with exact arithmetic around each power of two, and at drawn points between them.
 - How everything is printed, including the counts in a printed explanation, and that no name or text can hide a character, forge a line or make two demands print the same.
 - That a pool of 200,000 can be matched and explained.
 

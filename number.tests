@@ -57,6 +57,18 @@ test "an Int compares exactly with the floats around each power of two" {
   }
 }
 
+test "a large Int compares exactly with the floats next to it" (bits: u64, is_negative: Bool) {
+  power = each(53..63)
+  size = (1 << power) + Int((bits *% 0x9e3779b97f4a7c15) >> (64 - power))
+  whole = if is_negative { -size } else { size }
+  for step in 0..=2 {
+    float = F64.from_bits(F64(whole).bits() + u64(step) - 1)
+    excess = i128(whole) * two_to_the_53 - scaled(float)
+    expect int_to_float(whole, float) == by_sign(excess)
+    expect Number.from_float(float).relation_to(Number.from_int(whole)) == by_sign(-excess)
+  }
+}
+
 test "a whole float is the same number as its Int" {
   expect Number.from_float(2.0) == Number.from_int(2)
   expect Number.from_float(-0.0) == Number.from_int(0)
