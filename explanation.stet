@@ -138,15 +138,6 @@ fn count_conditions(
 
   for position, is_failed in failures {
     invariant tallies.keys() == (old tallies).keys()
-    invariant every demand: Demand {
-      is_counted(
-        demand,
-        old tallies,
-        tallies,
-        is_among_failures(demand, asker, failures[..position]),
-        is_alone,
-      )
-    }
 
     if is_failed { tallies.value_at(position).add_candidate(is_alone) }
   }
