@@ -62,7 +62,7 @@ A condition starts with `their("name")`, and compares that attribute with a valu
 
 `any_of([…])` and `all_of([…])` combine conditions into one. Give separate needs to separate calls of `need`, so that they're explained separately.
 
-A missing attribute satisfies no comparison, not even `differs_from`, and nor does a value of the wrong kind, such as `"64"` for `64`. To let one be missing, write `any_of([their("zone").is_absent(), their("zone").differs_from("east")])`.
+A missing attribute satisfies no comparison, not even `differs_from`, and nor does a value of the wrong kind, such as `"64"` for `64`. A list isn't an item, so to need several items, write an `includes` for each. To let one be missing, write `any_of([their("zone").is_absent(), their("zone").differs_from("east")])`.
 
 ### Asking
 | Call | What it gives |
@@ -74,9 +74,9 @@ A missing attribute satisfies no comparison, not even `differs_from`, and nor do
 | `drop_demand(demand, edit asker, edit candidates)` | Drops a condition from the side that makes it, or has the other side tolerate a mark. Nothing else changes. |
 | `is_match(a, b)`, `unmet_demands(asker, candidate)` | Whether one pair matches, and what keeps it apart. |
 
-A *demand* is a condition or a mark, on either side. A candidate counts as removed by every demand that it fails. One that several candidates make is a single demand, and is dropped from all of them.
+A *demand* is a condition or a mark, on either side. A candidate counts as removed by every demand that it fails. One that several candidates make is a single demand, and is dropped from all of them. `drop_demand` doesn't ask their consent, so give it a copy of the candidates if you only want to see what would happen.
 
-Each call looks at every candidate. For a million that each had a condition of their own, matching took about 0.3 s and explaining about 1.4 s.
+Each call looks at every candidate. For a million that each had a condition of their own, matching took about 0.3 s and explaining about 1.4 s. A list in a condition is searched afresh for each candidate.
 
 ## What's proved
 - Two parties match exactly when each meets all of the other's conditions and tolerates all of its marks, whichever asks.
@@ -96,9 +96,9 @@ The proofs are about calls that return, and say nothing about how long one takes
 - That other lists, and arrays, keep their items. They go through the same code as the lists above.
 - An Int beyond 2^53 against a float, which is compared with exact arithmetic around each power of two, and at drawn points between them.
 - How everything is printed, including the counts in a printed explanation, and that no name or text can hide a character, forge a line or make two demands print the same.
-- That a pool of 200,000 can be matched and explained.
+- That a pool of 200,000 can be matched and explained, that a long condition isn't copied for each candidate, and that one nested 20,000 deep is about as quick as a flat one.
 
 Every operator is also compared with a plain model on every two of 131 small values, and so are matching and explaining, on generated parties.
 
 ## What's checked at run time
-Conditions and lists are handled by recursion, so one that's nested many thousands deep can run out of stack, which panics. The counters in an explanation are checked for overflow.
+Conditions and lists are handled by recursion, so one that's nested deeply enough runs out of stack, which panics. In a native program, a condition 300,000 deep worked, and printing one 500,000 deep didn't. The counters in an explanation are checked for overflow.
