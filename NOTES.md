@@ -1,13 +1,7 @@
 # Notes
 
 ## Open questions about the spec
-- **Does "how many each condition removed" count a candidate once, or under every condition that it fails?** Under every one. The counts then don't depend on the order of the conditions, but they can add up to more than the number of candidates.
-- **Can the condition to drop be the other side's, or a warning mark?** Yes, since either can be all that stands between a request and a partner. A condition or a mark that several candidates share is one demand, and dropping it drops it from all of them.
-- **Should the asker be able to drop a candidate's demand?** It can, and `drop_demand` edits every candidate that it's given. Following a suggestion to drop the mark "untrusted" makes them all tolerate it, even those that still don't match, and for later askers too. The alternative is to drop it only from the candidates that it would gain.
-- **Should a condition that can never hold be refused?** It's accepted, and is never met. So it is with `includes(["cuda", "rdma"])` on a list that has both, `equals` of a list, `is_one_of("vision")` and `at_least("2.1")`. As a need it shows in the explanation, but as a preference it silently adds nothing. The alternative is to narrow the methods' types, so that these don't compile.
-- **Should an asker that's among its own candidates be skipped?** It's treated like any other, since parties have no identity. So it can be its own partner, and then `find` gives no explanation. The alternative is a parameter for the position to leave out.
-- **Should nesting have a limit?** It has none, so a condition that's nested several hundred thousand deep runs out of stack and panics. A limit would make `any_of` and `all_of` able to fail.
-- **Whose preferences set the order?** The asker's. The candidates' preferences only break ties.
+None.
 
 ## Rules that must always hold
 1. I'm matched with a partner exactly when each of us meets all of the other's conditions and tolerates all of the other's marks, whichever of us asks.
@@ -17,13 +11,24 @@
 5. I'm told exactly how many candidates each demand removed, and no demand is listed twice.
 6. If I drop a suggested demand, I gain exactly as many partners as I was told, and every demand that would gain me some is suggested.
 7. Dropping a demand changes nothing else about me or the candidates, so I lose no partner and no score moves.
+8. A candidate that I don't gain by dropping a demand is left exactly as it was.
+9. A call that compiles makes the condition that it's named for, with the value that I gave it.
 
 ## Other rules
+- A candidate counts under every demand that it fails, so the counts can add up to more than the number of candidates.
+- The other side's conditions can be suggested, and so can either side's marks. One that several candidates share is one demand.
+- Dropping a candidate's condition or the asker's mark changes just the candidates that it alone keeps from the asker. So as many change as the finding's gain, and the demand may still show in a later explanation.
+- Dropping the asker's condition or a candidate's mark changes the asker, whatever the gain.
+- The asker's preferences set the order, and the candidates' break ties.
+- An asker that's among its own candidates is treated like any other. So it can be its own partner, and then `find` gives no explanation.
+- Nesting has no limit.
+- A condition on a value of the wrong kind doesn't compile. `below`, `at_most`, `above` and `at_least` refuse text, a Bool or a list. `equals`, `differs_from`, `includes` and `excludes` refuse a list. `is_one_of` and `is_none_of` refuse a single number, text or Bool. Arrays and slices count as lists.
+- Every comparison takes `my(…)`, a `Value` or an `Operand`, whose kind is only known at run time. If that kind is wrong, the condition isn't met.
 - Names of attributes and marks, and text values, are compared exactly, including case. No toleration is a wildcard.
 - Text values are printed as JSON strings, with every character that can't be seen escaped. So is a name that's empty, or has such a character, a space, a quote, a comma or a parenthesis. Letters that only look alike, such as a Latin and a Cyrillic "a", are printed as they are.
 - An Int and a float are compared by their exact values, so 2 equals 2.0. NaN is neither equal to nor different from any number.
 - Two lists are neither equal nor different, even as items of another list. A single value is never taken for a list of one.
-- One item of another kind is enough to fail `is_none_of` or `excludes`, so 64 isn't none of `[32, "64"]`. An empty list passes both, whatever it's compared with.
+- One item of another kind is enough to fail `is_none_of` or `excludes`, so 64 isn't none of `[32, "64"]`. An empty list passes both, against any value that's present.
 - A condition that a party states twice counts once, but a preference that's stated twice adds its weight twice.
 - Conditions are the same demand only if they're written the same way. One that uses `my` is the same demand for every candidate that makes it, whatever their own values are.
 - Findings that removed equally many keep the order in which they came up: the asker's conditions, and then the rest by candidate. For one candidate, that's its conditions, the asker's marks and then its own marks, each in the order they were stated.
