@@ -71,10 +71,12 @@ A missing attribute satisfies no comparison, not even `differs_from`, and nor do
 | `partners(asker, candidates)` | A `Match` for each partner, with its `index` among the candidates, its `score` and `their_score` for the asker. The highest score is first. Ties go to the higher `their_score`, and then to the earlier candidate. |
 | `explain(asker, candidates)` | An `Explanation`, even if there are partners. Each of its `findings` has a `demand`, how many candidates it `removed`, and the `gain` from dropping it. Those that removed the most are first. |
 | `explanation.suggestions()` | The findings that have a gain, largest first. Ties keep the order of the findings. |
-| `drop_demand(demand, edit asker, edit candidates)` | Drops a condition from the side that makes it, or has the other side tolerate a mark. Nothing else changes. |
+| `drop_demand(demand, edit asker, edit candidates)` | Drops a condition from the side that makes it, or has the other side tolerate a mark. A candidate only changes if that makes it a new partner. |
 | `is_match(a, b)`, `unmet_demands(asker, candidate)` | Whether one pair matches, and what keeps it apart. |
 
-A *demand* is a condition or a mark, on either side. A candidate counts as removed by every demand that it fails. One that several candidates make is a single demand, and is dropped from all of them. `drop_demand` doesn't ask their consent, so give it a copy of the candidates if you only want to see what would happen.
+A *demand* is a condition or a mark, on either side. A candidate counts as removed by every demand that it fails. One that several candidates make is a single demand.
+
+Dropping the asker's condition or a candidate's mark changes the asker, whatever the gain. Dropping a candidate's condition or the asker's mark changes just the candidates that this demand alone keeps from the asker, so as many change as the finding's `gain`. The others stay exactly as they were, and the demand may show again in a later explanation. Those that are gained stay changed for later askers too, so give `drop_demand` a copy of the candidates if you only want to see what would happen.
 
 Each call looks at every candidate. For a million that each had a condition of their own, matching took about 0.3 s and explaining about 1.4 s. A list in a condition is searched afresh for each candidate.
 

@@ -106,16 +106,21 @@ fn other_unmet_demands(asker: Party, candidate: Party) -> Set<Demand> {
   unmet
 }
 
-// Drops a demand between the asker and all of the candidates. A mark stays where it is, since its
-// warning is still true, and the other side comes to tolerate it.
+// Drops a demand. If it's the candidates that have to give way, only those that the asker gains do.
+// A mark stays where it is, since its warning is still true, and the other side comes to tolerate
+// it.
 pub fn drop_demand(demand: Demand, edit asker: Party, edit candidates: [Party]) {
   claim candidates.size == old candidates.size
 
-  // This demand no longer keeps anyone apart, and every other one does just as it did.
+  // This demand no longer keeps a pair apart if one of them gave way. Otherwise every demand does
+  // just as it did.
   claim every index, candidate in candidates {
+    before = (old candidates)[index]
+    is_dropped =
+      demand is :my_condition(_) | :their_mark(_) or blocks_alone(demand, old asker, before)
     every other: Demand {
       blocks(other, asker, candidate)
-        == (other != demand and blocks(other, old asker, (old candidates)[index]))
+        == (not (is_dropped and other == demand) and blocks(other, old asker, before))
     }
   }
 
@@ -127,31 +132,61 @@ pub fn drop_demand(demand: Demand, edit asker: Party, edit candidates: [Party]) 
   }
 
   claim every index, candidate in candidates {
+    before = (old candidates)[index]
+    is_gained = blocks_alone(demand, old asker, before)
     match demand {
-      :their_condition(condition) => has_dropped(candidate, (old candidates)[index], condition)
-      :my_mark(mark) => has_come_to_tolerate(candidate, (old candidates)[index], mark)
-      :my_condition(_) | :their_mark(_) => identical(candidate, (old candidates)[index])
+      :their_condition(condition) if is_gained => has_dropped(candidate, before, condition)
+      :my_mark(mark) if is_gained => has_come_to_tolerate(candidate, before, mark)
+      else => identical(candidate, before)
     }
   }
 
   match demand {
     :my_condition(condition) => asker.drop_condition(condition)
     :their_condition(condition) => for edit candidate in candidates {
-      candidate.drop_condition(condition)
+      if is_gained_without_condition(condition, asker, candidate) {
+        candidate.drop_condition(condition)
+      }
     }
-    :my_mark(mark) => for edit candidate in candidates { candidate.tolerate(mark) }
+    :my_mark(mark) => for edit candidate in candidates {
+      if is_gained_by_tolerating(mark, asker, candidate) { candidate.tolerate(mark) }
+    }
     :their_mark(mark) => asker.tolerate(mark)
   }
+}
+
+// Whether this condition of the candidate's is all that keeps the two apart. `unmet_demands` could
+// tell, but it would copy and hash each condition that fails.
+fn is_gained_without_condition(condition: Condition, asker: Party, candidate: Party) -> Bool {
+  claim result == blocks_alone(:their_condition(condition), asker, candidate)
+
+  proof each_demand_blocks_unless_met(asker, candidate)
+
+  // `has` would hash all of a long condition for each candidate, where == stops at a difference.
+  candidate.conditions.any(other => other == condition)
+    and candidate.conditions.all(other => {
+      other.holds(candidate.attributes, asker.attributes) == (other != condition)
+    })
+    and candidate.tolerations.has_all(asker.marks)
+    and asker.accepts(candidate)
+}
+
+// Whether this mark of the asker's is all that keeps the two apart.
+fn is_gained_by_tolerating(mark: Text, asker: Party, candidate: Party) -> Bool {
+  claim result == blocks_alone(:my_mark(mark), asker, candidate)
+
+  proof each_demand_blocks_unless_met(asker, candidate)
+  asker.marks.has(mark)
+    and asker.marks.all(other => candidate.tolerations.has(other) == (other != mark))
+    and candidate.conditions.all(other => other.holds(candidate.attributes, asker.attributes))
+    and asker.accepts(candidate)
 }
 
 // This keeps the order of the other conditions, since that breaks ties among findings.
 fn Party.drop_condition(edit self, condition: Condition) {
   claim has_dropped(self, old self, condition)
 
-  // `has` would hash all of a long condition for each candidate, where == stops at a difference.
-  if @conditions.any(other => other == condition) {
-    @conditions.retain(other => other != condition)
-  }
+  @conditions.retain(other => other != condition)
 }
 
 pub spec fn has_dropped(after: Party, before: Party, dropped: Condition) -> Bool {
@@ -204,21 +239,25 @@ internal proof fn only_demands_keep_a_pair_apart(asker: Party, candidate: Party)
   claim are_partners(asker, candidate)
     == every demand: Demand { not blocks(demand, asker, candidate) }
 
-  prove every condition in asker.conditions {
+  each_demand_blocks_unless_met(asker, candidate)
+}
+
+proof fn each_demand_blocks_unless_met(asker: Party, candidate: Party) {
+  claim every condition in asker.conditions {
     blocks(:my_condition(condition), asker, candidate)
       != is_met(condition, asker.attributes, candidate.attributes)
   }
 
-  prove every condition in candidate.conditions {
+  claim every condition in candidate.conditions {
     blocks(:their_condition(condition), asker, candidate)
       != is_met(condition, candidate.attributes, asker.attributes)
   }
 
-  prove every mark in asker.marks {
+  claim every mark in asker.marks {
     blocks(:my_mark(mark), asker, candidate) != candidate.tolerations.has(mark)
   }
 
-  prove every mark in candidate.marks {
+  claim every mark in candidate.marks {
     blocks(:their_mark(mark), asker, candidate) != asker.tolerations.has(mark)
   }
 }

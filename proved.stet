@@ -206,6 +206,27 @@ pub fn dropping_costs_nothing(
   )
 }
 
+// No candidate gives up a condition or a protection unless that makes it a new partner.
+pub fn only_the_gained_give_way(
+  demand: Demand,
+  asker: Party,
+  candidates: [Party],
+  pick: Size,
+) -> ProofOnly<Bool> {
+  require pick < candidates.size
+  claim result
+
+  var relaxed_asker = asker, relaxed = copy candidates
+  drop_demand(demand, edit relaxed_asker, edit relaxed)
+
+  proof only_demands_keep_a_pair_apart(asker, candidates[pick])
+  proof only_demands_keep_a_pair_apart(relaxed_asker, relaxed[pick])
+  proof_only(
+    identical(relaxed[pick], candidates[pick])
+      or (not are_partners(asker, candidates[pick]) and are_partners(relaxed_asker, relaxed[pick]))
+  )
+}
+
 // Drops the demand for real, and matches again.
 fn gain_from_dropping(demand: Demand, asker: Party, candidates: [Party]) -> Int {
   claim result == removed_only_by(demand, asker, candidates)

@@ -59,10 +59,13 @@ fn times_of_calls(condition: Condition, role: Role, pool: [Party]) -> List<(Text
     :candidate_need => machines[0].need(condition)
   }
 
+  var marked = copy job
+  marked.mark("new")
   [
     ("partners", time_of(() => _ = partners(job, machines))),
     ("explain", time_of(() => _ = explain(job, machines).suggestions())),
     ("find", time_of(() => _ = find(job, machines))),
+    ("dropping a mark", time_of(() => drop_demand(:my_mark("new"), edit marked, edit machines))),
     (
       "dropping mine",
       time_of(() => drop_demand(:my_condition(condition), edit job, edit machines)),

@@ -187,3 +187,38 @@ test "dropping a demand gains what was reported, and loses nobody" (
     expect after.filter(index => before.has(index)) == before
   }
 }
+
+// The model's candidate, once it has given way.
+fn Side.giving_way(self, demand: Demand) -> Party {
+  var party = @party()
+  match demand {
+    :their_condition(condition) => _ = party.conditions.swap_remove(condition)
+    :my_mark(mark) => party.tolerate(mark)
+    :my_condition(_) | :their_mark(_) => {}
+  }
+
+  party
+}
+
+test "a candidate gives way exactly if the demand is all that it fails" (
+  asker: Side,
+  sides: List<Side>,
+) {
+  failures = model_failures(asker, sides)
+
+  // Some of these remove nobody, and some are made by nobody.
+  var demands = Set.of(Warning.all.map(warning => Demand.my_mark(warning.name)))
+  demands.extend(model_findings(asker, sides).map(finding => finding.demand))
+  for side in sides {
+    for condition in side.party().conditions { demands.put(:their_condition(condition)) }
+  }
+
+  for demand in demands {
+    var relaxed_asker = asker.party(), relaxed = sides.map(side => side.party())
+    drop_demand(demand, edit relaxed_asker, edit relaxed)
+    for index, side in sides {
+      is_gained = failures[index].keys() == [demand]
+      expect relaxed[index] == if is_gained { side.giving_way(demand) } else { side.party() }
+    }
+  }
+}
