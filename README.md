@@ -52,13 +52,15 @@ Requests and offers are both a `Party`, so either can ask.
 
 A condition starts with `their("name")`, and compares that attribute with a value, or with one of your own as `my("name")`.
 
-| Method | Holds if their attribute |
-|-|-|
-| `equals(x)`, `differs_from(x)` | is a number, text or a Bool, of the same kind as x, that equals it or differs from it |
-| `below(x)`, `at_most(x)`, `above(x)`, `at_least(x)` | is such a number. Text has no order. |
-| `is_one_of(list)`, `is_none_of(list)` | equals some item, or differs from every item |
-| `includes(x)`, `excludes(x)` | is a list in which some item equals x, or every item differs from it |
-| `is_present()`, `is_absent()` | is set, or isn't |
+| Method | Takes | Holds if their attribute |
+|-|-|-|
+| `equals(x)`, `differs_from(x)` | a number, text or a Bool | is a number, text or a Bool, of the same kind as x, that equals it or differs from it |
+| `below(x)`, `at_most(x)`, `above(x)`, `at_least(x)` | a number | is such a number. Text has no order. |
+| `is_one_of(list)`, `is_none_of(list)` | a list, an array or a slice | equals some item, or differs from every item |
+| `includes(x)`, `excludes(x)` | a number, text or a Bool | is a list in which some item equals x, or every item differs from it |
+| `is_present()`, `is_absent()` | nothing | is set, or isn't |
+
+A value of another kind doesn't compile, as in `at_least("2.1")` or `includes(["cuda", "rdma"])`. Each comparison also takes `my(…)`, a `Value` or an `Operand`. Those three aren't checked, since their kind is only known at run time, and if it's wrong the condition isn't met. Nor are a list's items checked, or a type of your own that's `ToOperand`. A generic function of yours can pass on an `any ToOperand of NumberKind`, `SingleKind` or `ListKind`.
 
 `any_of([…])` and `all_of([…])` combine conditions into one. Give separate needs to separate calls of `need`, so that they're explained separately.
 
@@ -97,6 +99,7 @@ The proofs are about calls that return, and say nothing about how long one takes
 ## What's only tested
 - That other lists, and arrays, keep their items. They go through the same code as the lists above.
 - An Int beyond 2^53 against a float, which is compared with exact arithmetic around each power of two, and at drawn points between them.
+- That a value of the wrong kind doesn't compile, which is tried for each comparison with each type.
 - How everything is printed, including the counts in a printed explanation, and that no name or text can hide a character, forge a line or make two demands print the same.
 - That a pool of 200,000 can be matched and explained, that a long condition isn't copied for each candidate, and that one nested 20,000 deep is about as quick as a flat one.
 

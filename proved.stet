@@ -2,6 +2,7 @@
 // package's users can't import it.
 import ./matchmaker { Attributes, Comparison, Demand, Operator, Party, Preference, ToValue, Value }
 import ./matchmaker { Condition, Number, Operand, ToOperand, all_of, any_of, my, their }
+import ./matchmaker { ListKind, NumberKind, SingleKind }
 import ./matchmaker { are_partners, blocks_alone, compares, preferred_weight, removed_only_by }
 import ./matchmaker { drop_demand, explain, is_match, partners, only_demands_keep_a_pair_apart }
 
@@ -87,33 +88,61 @@ spec fn are_ordered(a: Value, b: Value, is_less: Bool, is_equal: Bool, is_greate
     and compares(a, :at_least, b) == (is_greater or is_equal)
 }
 
-// What a caller gives is what's compared, whether it's an attribute or an operand.
+// What a caller gives is what's compared, as an attribute and in each comparison that takes it.
 pub fn values_are_as_given(whole: Int, float: F64, text: Text, flag: Bool, value: Value) -> Bool {
   claim result
 
-  is_given_as(whole, :number(Number.from_int(whole)))
-    and is_given_as(float, :number(Number.from_float(float)))
-    and is_given_as(text, :text(text))
-    and is_given_as(text[..], :text(text))
-    and is_given_as(flag, :flag(flag))
-    and is_given_as(value, value)
+  is_item_given_as(whole, :number(Number.from_int(whole)))
+    and is_limit_given_as(whole, :number(Number.from_int(whole)))
+    and is_item_given_as(float, :number(Number.from_float(float)))
+    and is_limit_given_as(float, :number(Number.from_float(float)))
+    and is_item_given_as(text, :text(text))
+    and is_item_given_as(text[..], :text(text))
+    and is_item_given_as(flag, :flag(flag))
+    and is_item_given_as(value, value)
+    and is_limit_given_as(value, value)
+    and is_list_given_as(value, value)
 }
 
 // A list keeps each of its items, in order.
 pub fn lists_are_as_given(items: List<Value>, texts: List<Text>, a: Value, b: Value) -> Bool {
   claim result
 
-  is_given_as(items, :list(items))
-    and is_given_as(items[..], :list(items))
-    and is_given_as([a, b, a], :list([a, b, a]))
-    and is_given_as(texts, :list(texts.map(text => Value.text(text))))
+  is_list_given_as(items, :list(items))
+    and is_list_given_as(items[..], :list(items))
+    and is_list_given_as([a, b, a], :list([a, b, a]))
+    and is_list_given_as(texts, :list(texts.map(text => Value.text(text))))
 }
 
-fn is_given_as<T: ToValue + ToOperand>(given: T, expected: Value) -> Bool {
+fn is_item_given_as<T: ToValue + ToOperand of SingleKind>(given: T, expected: Value) -> Bool {
+  is_set_as(given, expected)
+    and their("x").equals(given) == compared(:equals, expected)
+    and their("x").differs_from(given) == compared(:differs_from, expected)
+    and their("x").includes(given) == compared(:includes, expected)
+    and their("x").excludes(given) == compared(:excludes, expected)
+}
+
+fn is_limit_given_as(given: any ToOperand of NumberKind, expected: Value) -> Bool {
+  their("x").below(given) == compared(:below, expected)
+    and their("x").at_most(given) == compared(:at_most, expected)
+    and their("x").above(given) == compared(:above, expected)
+    and their("x").at_least(given) == compared(:at_least, expected)
+}
+
+fn is_list_given_as<T: ToValue + ToOperand of ListKind>(given: T, expected: Value) -> Bool {
+  is_set_as(given, expected)
+    and their("x").is_one_of(given) == compared(:is_one_of, expected)
+    and their("x").is_none_of(given) == compared(:is_none_of, expected)
+}
+
+fn is_set_as(given: any ToValue, expected: Value) -> Bool {
   var party = Party("")
   party.set("x", given)
   party.attributes.get("x") == expected
-    and their("x").equals(given) == their("x").equals(Operand.value(expected))
+}
+
+fn compared(operator: Operator, value: Value) -> Condition {
+  :compare(Comparison { attribute: "x", operator, operand: :value(value) })
 }
 
 // So at_least(64) and at_least(64.0) are one demand.

@@ -25,7 +25,9 @@ test "text and flags are equal or different, and have no order" {
   expect meets("arm", their("x").equals("arm")) and not meets("arm", their("x").equals("ARM"))
   expect meets("arm", their("x").differs_from("x86"))
   expect meets(true, their("x").equals(true)) and meets(true, their("x").differs_from(false))
-  expect not meets("b", their("x").above("a")) and not meets("a", their("x").at_least("a"))
+
+  a = "a".to_value()
+  expect not meets("b", their("x").above(a)) and not meets("a", their("x").at_least(a))
 }
 
 test "a value is looked for in a list" {
@@ -62,13 +64,13 @@ test "one item of the wrong kind spoils is_none_of and excludes, wherever it is"
 
 test "a single value isn't taken for a list" {
   expect not meets("cuda", their("x").includes("cuda"))
-  expect not meets("cuda", their("x").is_one_of("cuda"))
+  expect not meets("cuda", their("x").is_one_of("cuda".to_value()))
   expect not meets("cuda", their("x").excludes("rdma"))
-  expect not meets("cuda", their("x").is_none_of("rdma"))
+  expect not meets("cuda", their("x").is_none_of("rdma".to_value()))
 }
 
 test "two lists are neither equal nor different, even as items of a list" {
-  other = each(["a"], ["b"])
+  other = each(["a"], ["b"]).to_value()
   expect not meets(["a"], their("x").equals(other))
   expect not meets(["a"], their("x").differs_from(other))
   expect not meets(["a"], their("x").is_one_of([other]))
