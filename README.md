@@ -80,6 +80,8 @@ A *demand* is a condition or a mark, on either side. A candidate counts as remov
 
 Dropping the asker's condition or a candidate's mark changes the asker, whatever the gain. Dropping a candidate's condition or the asker's mark changes just the candidates that this demand alone keeps from the asker, so as many change as the finding's `gain`. The others stay exactly as they were, and the demand may show again in a later explanation. Those that are gained stay changed for later askers too, so give `drop_demand` a copy of the candidates if you only want to see what would happen.
 
+An asker that's among its own candidates is treated like any other, so it can be its own partner.
+
 Each call looks at every candidate. For a million that each had a condition of their own, matching took about 0.3 s and explaining about 1.4 s. A list in a condition is searched afresh for each candidate.
 
 ## What's proved

@@ -61,3 +61,11 @@ test "an offer can ask about requests" {
 }
 
 expect partners(job("vision", 8), []).is_empty()
+
+test "an asker among its own candidates is treated like any other" {
+  var request = job("vision", 8)
+  expect ranked(request, [machine(4), request]) == [1]
+
+  request.mark("untrusted")
+  expect ranked(request, [machine(4), request]).is_empty()
+}
