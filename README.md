@@ -78,7 +78,7 @@ A missing attribute satisfies no comparison, not even `differs_from`, and nor do
 
 A *demand* is a condition or a mark, on either side. A candidate counts as removed by every demand that it fails. One that several candidates make is a single demand.
 
-Dropping the asker's condition or a candidate's mark changes the asker, whatever the gain. Dropping a candidate's condition or the asker's mark changes just the candidates that this demand alone keeps from the asker, so as many change as the finding's `gain`. The others stay exactly as they were, and the demand may show again in a later explanation. Those that are gained stay changed for later askers too, so give `drop_demand` a copy of the candidates if you only want to see what would happen.
+Dropping the asker's condition or a candidate's mark changes the asker, whatever the gain. Dropping a candidate's condition or the asker's mark changes just the candidates that this demand alone keeps from the asker, so as many change as the finding's `gain`. The others stay exactly as they were, and the demand may show again in a later explanation. So dropping never gains a candidate that would have to give way on two demands. Those that are gained stay changed for later askers too, so give `drop_demand` a copy of the candidates if you only want to see what would happen.
 
 An asker that's among its own candidates is treated like any other, so it can be its own partner.
 
@@ -93,8 +93,9 @@ Each call looks at every candidate. For a million that each had a condition of t
 - An explanation lists each of the asker's conditions and every other demand that removed anyone, once each, and nothing else. Its counts are exact. Those that removed the most are first, and ties are in the order that NOTES.md gives.
 - Dropping a suggested demand and matching again gains exactly the number of partners reported. Every demand that would gain some is suggested once, largest gain first, and ties keep the order of the findings.
 - `drop_demand` only removes that condition, keeping the order of the rest, or adds that toleration. So it loses no partner and moves no score.
+- Dropping a candidate's condition or the asker's mark changes each candidate that it alone kept from the asker, and doesn't change the asker. Whatever is dropped, a candidate that isn't gained is left exactly as it was.
 - `set`, `need`, `prefer`, `mark` and `tolerate` record what they're given, and change nothing else. A weight that's left out is 1. `their`, `my`, `any_of` and `all_of` make the conditions that they're named for.
-- A number, text or Bool is compared just as it was given, as an attribute or in a condition. So is a list of text or of `Value`s.
+- A number, text or Bool is compared just as it was given, as an attribute or in any comparison that takes it. So is a list of text or of `Value`s.
 
 The proofs are about calls that return, and say nothing about how long one takes.
 
