@@ -249,7 +249,6 @@ pub fn only_the_gained_give_way(
   drop_demand(demand, edit relaxed_asker, edit relaxed)
 
   proof only_demands_keep_a_pair_apart(asker, candidates[pick])
-  proof only_demands_keep_a_pair_apart(relaxed_asker, relaxed[pick])
   proof_only(
     identical(relaxed[pick], candidates[pick])
       or (not are_partners(asker, candidates[pick]) and are_partners(relaxed_asker, relaxed[pick]))
