@@ -7,8 +7,9 @@ import json
 import type_parts { Array, Slice }
 import unicode
 import ./number { Relation }
+import ./stock as stocks { amount_of }
 
-part values, conditions, builders, parties, ranking, demands, explanation, wording
+part values, conditions, builders, parties, resources, ranking, demands, explanation, wording
 
 pub type Outcome = matched(List<Match>) | unmatched(Explanation)
 

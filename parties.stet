@@ -10,6 +10,9 @@ pub data Party {
   preferences: List<Preference> = [],
   marks: Set<Text> = Set(),
   tolerations: Set<Text> = Set(),
+  stock: Stock = Stock(),
+  // What it uses of a partner's stock.
+  usage: Amounts = Map(),
 }
 
 pub data Preference { condition: Condition, weight: Int }
@@ -17,6 +20,8 @@ pub data Preference { condition: Condition, weight: Int }
 pub fn Party.new(name: Str) -> Party {
   claim result.name == name and result.attributes.is_empty() and result.preferences.is_empty()
   claim result.conditions.is_empty() and result.marks.is_empty() and result.tolerations.is_empty()
+  claim result.usage.is_empty() and every resource: Text { result.stock.total(resource) == 0 }
+  claim every held: Text { not result.stock.holds(held) }
 
   Party { name }
 }

@@ -63,6 +63,16 @@ pub Demand is Shown {
   }
 }
 
+pub AmountError is Shown {
+  fn text(self) -> Text {
+    match self {
+      :negative(resource) => "an amount of {shown_name(resource)} can't be negative"
+      :below_held(resource, held) =>
+        "the stock of {shown_name(resource)} can't be less than the {held} that's held"
+    }
+  }
+}
+
 pub Explanation is Shown {
   fn text(self) -> Text {
     if @candidate_count == 0 { return "There are no candidates." }
