@@ -2,12 +2,17 @@
 part of matchmaker
 
 // One thing that a match depends on. "My" is the asker's, and "their" is a candidate's. A mark is a
-// demand that the other side tolerate it.
+// demand that the other side tolerate it, and a use is one that it have room for that resource.
 pub type Demand =
   | my_condition(Condition)
   | their_condition(Condition)
   | my_mark(Text)
   | their_mark(Text)
+  | my_use(Text)
+  | their_use(Text)
+
+// A party can't just need less, so a use can't be dropped.
+fn Demand.can_be_dropped(self) -> Bool { self is not :my_use(_) | :their_use(_) }
 
 // Returns every demand that keeps the two apart, so it's empty if they match. Its order breaks ties
 // among findings.
@@ -103,12 +108,46 @@ fn other_unmet_demands(asker: Party, candidate: Party) -> Set<Demand> {
     if not asker.tolerations.has(mark) { unmet.put(:their_mark(mark)) }
   }
 
+  spec after_marks = unmet.keys()
+  for resource, amount in asker.usage {
+    invariant unmet.keys()
+      == after_marks
+        + asker.usage.keys()
+          .first_items(max(asker.usage.size - _rest.size(), 0))
+          .map(stated => Demand.my_use(stated))
+          .filter(demand => blocks(demand, asker, candidate))
+    invariant every demand: Demand {
+      is_checked = demand is :their_condition(_) | :my_mark(_) | :their_mark(_)
+        or (demand is :my_use(name) and not _rest.has(name))
+      unmet.has(demand) == (is_checked and blocks(demand, asker, candidate))
+    }
+
+    if amount > candidate.stock.left(resource) { unmet.put(:my_use(resource)) }
+  }
+
+  spec after_my_uses = unmet.keys()
+  for resource, amount in candidate.usage {
+    invariant unmet.keys()
+      == after_my_uses
+        + candidate.usage.keys()
+          .first_items(max(candidate.usage.size - _rest.size(), 0))
+          .map(stated => Demand.their_use(stated))
+          .filter(demand => blocks(demand, asker, candidate))
+    invariant every demand: Demand {
+      is_checked = demand is :their_condition(_) | :my_mark(_) | :their_mark(_) | :my_use(_)
+        or (demand is :their_use(name) and not _rest.has(name))
+      unmet.has(demand) == (is_checked and blocks(demand, asker, candidate))
+    }
+
+    if amount > asker.stock.left(resource) { unmet.put(:their_use(resource)) }
+  }
+
   unmet
 }
 
 // Drops a demand. If it's the candidates that have to give way, only those that the asker gains do.
 // A mark stays where it is, since its warning is still true, and the other side comes to tolerate
-// it.
+// it. Dropping a use changes nothing.
 pub fn drop_demand(demand: Demand, edit asker: Party, edit candidates: [Party]) {
   claim candidates.size == old candidates.size
 
@@ -116,8 +155,8 @@ pub fn drop_demand(demand: Demand, edit asker: Party, edit candidates: [Party]) 
   // just as it did.
   claim every index, candidate in candidates {
     before = (old candidates)[index]
-    is_dropped =
-      demand is :my_condition(_) | :their_mark(_) or blocks_alone(demand, old asker, before)
+    is_dropped = demand is :my_condition(_) | :their_mark(_)
+      or (not is_use(demand) and blocks_alone(demand, old asker, before))
     every other: Demand {
       blocks(other, asker, candidate)
         == (not (is_dropped and other == demand) and blocks(other, old asker, before))
@@ -128,7 +167,7 @@ pub fn drop_demand(demand: Demand, edit asker: Party, edit candidates: [Party]) 
   claim match demand {
     :my_condition(condition) => has_dropped(asker, old asker, condition)
     :their_mark(mark) => has_come_to_tolerate(asker, old asker, mark)
-    :their_condition(_) | :my_mark(_) => identical(asker, old asker)
+    :their_condition(_) | :my_mark(_) | :my_use(_) | :their_use(_) => identical(asker, old asker)
   }
 
   claim every index, candidate in candidates {
@@ -152,6 +191,7 @@ pub fn drop_demand(demand: Demand, edit asker: Party, edit candidates: [Party]) 
       if is_gained_by_tolerating(mark, asker, candidate) { candidate.tolerate(mark) }
     }
     :their_mark(mark) => asker.tolerate(mark)
+    :my_use(_) | :their_use(_) => {}
   }
 }
 
@@ -169,6 +209,7 @@ fn is_gained_without_condition(condition: Condition, asker: Party, candidate: Pa
     })
     and candidate.tolerations.has_all(asker.marks)
     and asker.accepts(candidate)
+    and have_room(asker, candidate)
 }
 
 // Whether this mark of the asker's is all that keeps the two apart.
@@ -180,6 +221,7 @@ fn is_gained_by_tolerating(mark: Text, asker: Party, candidate: Party) -> Bool {
     and asker.marks.all(other => candidate.tolerations.has(other) == (other != mark))
     and candidate.conditions.all(other => other.holds(candidate.attributes, asker.attributes))
     and asker.accepts(candidate)
+    and have_room(asker, candidate)
 }
 
 // This keeps the order of the other conditions, since that breaks ties among findings.
@@ -209,11 +251,15 @@ pub spec fn blocks(demand: Demand, asker: Party, candidate: Party) -> Bool {
       and not is_met(condition, candidate.attributes, asker.attributes)
     :my_mark(mark) => asker.marks.has(mark) and not candidate.tolerations.has(mark)
     :their_mark(mark) => candidate.marks.has(mark) and not asker.tolerations.has(mark)
+    :my_use(resource) => amount_of(asker.usage, resource) > candidate.stock.left(resource)
+    :their_use(resource) => amount_of(candidate.usage, resource) > asker.stock.left(resource)
   }
 }
 
-// The demands that keep the two apart: conditions before marks, the asker's before the candidate's,
-// and otherwise as they were stated.
+pub spec fn is_use(demand: Demand) -> Bool { demand is :my_use(_) | :their_use(_) }
+
+// The demands that keep the two apart: conditions, marks and then uses, the asker's before the
+// candidate's, and otherwise as they were stated.
 pub spec fn blocking_demands(asker: Party, candidate: Party) -> [Demand] {
   blocking_conditions(asker, candidate) + other_blocking_demands(asker, candidate)
 }
@@ -227,6 +273,8 @@ spec fn other_blocking_demands(asker: Party, candidate: Party) -> [Demand] {
   stated = candidate.conditions.keys().map(condition => Demand.their_condition(condition))
     + asker.marks.keys().map(mark => Demand.my_mark(mark))
     + candidate.marks.keys().map(mark => Demand.their_mark(mark))
+    + asker.usage.keys().map(resource => Demand.my_use(resource))
+    + candidate.usage.keys().map(resource => Demand.their_use(resource))
   stated.filter(demand => blocks(demand, asker, candidate))
 }
 
@@ -259,5 +307,13 @@ proof fn each_demand_blocks_unless_met(asker: Party, candidate: Party) {
 
   claim every mark in candidate.marks {
     blocks(:their_mark(mark), asker, candidate) != asker.tolerations.has(mark)
+  }
+
+  claim every resource, amount in asker.usage {
+    blocks(:my_use(resource), asker, candidate) != (amount <= candidate.stock.left(resource))
+  }
+
+  claim every resource, amount in candidate.usage {
+    blocks(:their_use(resource), asker, candidate) != (amount <= asker.stock.left(resource))
   }
 }

@@ -2,7 +2,8 @@
 part of matchmaker
 
 // `removed` counts the candidates that the demand rules out, whether or not others do too. `gain`
-// counts those that it alone rules out, which become partners if it's dropped.
+// counts those that it alone rules out, which become partners if it's dropped. A use can't be
+// dropped, so its gain is 0.
 pub data Finding { demand: Demand, removed: Int, gain: Int }
 
 // The findings are for each of the asker's conditions, and every other demand that removed anyone.
@@ -16,7 +17,7 @@ pub fn explain(asker: Party, candidates: [Party]) -> Explanation {
   claim result.candidate_count == candidates.size
   claim every finding in result.findings {
     finding.removed == removed_by(finding.demand, asker, candidates)
-      and finding.gain == removed_only_by(finding.demand, asker, candidates)
+      and finding.gain == gained_without(finding.demand, asker, candidates)
   }
 
   claim every demand: Demand {
@@ -156,13 +157,13 @@ fn count_others(edit tallies: Map<Demand, Tally>, unmet: Set<Demand>, is_alone: 
       is_counted(other, old tallies, tallies, unmet.has(other) and not _rest.has(other), is_alone)
     }
 
-    tallies.get_or_insert(demand, Tally {}).add_candidate(is_alone)
+    tallies.get_or_insert(demand, Tally {}).add_candidate(is_alone and demand.can_be_dropped())
   }
 }
 
-fn Tally.add_candidate(edit self, is_alone: Bool) {
+fn Tally.add_candidate(edit self, is_gained: Bool) {
   @removed += 1
-  if is_alone { @gain += 1 }
+  if is_gained { @gain += 1 }
 }
 
 proof fn only_demand_blocks_alone(others: Set<Demand>, asker: Party, candidate: Party) {
@@ -213,7 +214,7 @@ spec fn is_counted(
   if not is_unmet { return after.get(demand) == before.get(demand) }
   after.get(demand) is some(now)
     and now.removed == was.removed + 1
-    and now.gain == was.gain + Int(is_alone)
+    and now.gain == was.gain + Int(is_alone and not is_use(demand))
 }
 
 spec fn is_tallied(
@@ -225,7 +226,7 @@ spec fn is_tallied(
   counts = tallies.get(demand) else Tally {}
   tallies.has(demand) == is_worth_reporting(demand, asker, candidates)
     and counts.removed == removed_by(demand, asker, candidates)
-    and counts.gain == removed_only_by(demand, asker, candidates)
+    and counts.gain == gained_without(demand, asker, candidates)
 }
 
 // The claims above are written in terms of these definitions.
@@ -236,6 +237,10 @@ pub spec fn removed_by(demand: Demand, asker: Party, candidates: [Party]) -> Int
 
 pub spec fn removed_only_by(demand: Demand, asker: Party, candidates: [Party]) -> Int {
   candidates.count(candidate => blocks_alone(demand, asker, candidate))
+}
+
+pub spec fn gained_without(demand: Demand, asker: Party, candidates: [Party]) -> Int {
+  if is_use(demand) { 0 } else { removed_only_by(demand, asker, candidates) }
 }
 
 pub spec fn blocks_alone(demand: Demand, asker: Party, candidate: Party) -> Bool {

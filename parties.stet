@@ -75,11 +75,12 @@ pub spec fn has_added<K: Key + Copy>(after: Set<K>, before: Set<K>, key: K) -> B
   after.keys() == if before.has(key) { before.keys() } else { before.keys() + [key] }
 }
 
-// Whether each party meets the other's conditions and tolerates the other's marks.
+// Whether each party meets the other's conditions, tolerates the other's marks and has room for all
+// that the other uses.
 pub fn is_match(a: Party, b: Party) -> Bool {
   claim result == are_partners(a, b)
 
-  a.accepts(b) and b.accepts(a)
+  have_room(a, b) and a.accepts(b) and b.accepts(a)
 }
 
 fn Party.accepts(self, other: Party) -> Bool {
@@ -89,6 +90,10 @@ fn Party.accepts(self, other: Party) -> Bool {
 
 // What it means for two parties to match, for the claims.
 pub spec fn are_partners(a: Party, b: Party) -> Bool {
+  accept_each_other(a, b) and fits(a.usage, b.stock) and fits(b.usage, a.stock)
+}
+
+pub spec fn accept_each_other(a: Party, b: Party) -> Bool {
   (every condition in a.conditions { is_met(condition, a.attributes, b.attributes) })
     and (every condition in b.conditions { is_met(condition, b.attributes, a.attributes) })
     and (every mark in a.marks { b.tolerations.has(mark) })

@@ -3,7 +3,9 @@
 import ./matchmaker { Attributes, Comparison, Demand, Operator, Party, Preference, ToValue, Value }
 import ./matchmaker { Condition, Number, Operand, ToOperand, all_of, any_of, my, their }
 import ./matchmaker { ListKind, NumberKind, SingleKind }
-import ./matchmaker { are_partners, blocks_alone, compares, preferred_weight, removed_only_by }
+import ./matchmaker {
+  are_partners, blocks_alone, compares, gained_without, is_use, preferred_weight,
+}
 import ./matchmaker { drop_demand, explain, is_match, partners, only_demands_keep_a_pair_apart }
 
 pub proof fn either_side_gets_the_same_answer(a: Party, b: Party) {
@@ -257,7 +259,7 @@ pub fn only_the_gained_give_way(
 
 // Drops the demand for real, and matches again.
 fn gain_from_dropping(demand: Demand, asker: Party, candidates: [Party]) -> Int {
-  claim result == removed_only_by(demand, asker, candidates)
+  claim result == gained_without(demand, asker, candidates)
 
   var relaxed_asker = asker, relaxed = copy candidates
   drop_demand(demand, edit relaxed_asker, edit relaxed)
@@ -265,7 +267,8 @@ fn gain_from_dropping(demand: Demand, asker: Party, candidates: [Party]) -> Int 
   // Every partner stays one, and the new ones are those that only this demand ruled out.
   prove every i in 0..candidates.size {
     Int(are_partners(relaxed_asker, relaxed[i]))
-      == Int(are_partners(asker, candidates[i])) + Int(blocks_alone(demand, asker, candidates[i]))
+      == Int(are_partners(asker, candidates[i]))
+        + Int(not is_use(demand) and blocks_alone(demand, asker, candidates[i]))
   } by {
     only_demands_keep_a_pair_apart(asker, candidates[i])
   }

@@ -51,3 +51,13 @@ pub fn Party.use(edit self, resource: Str, amount: Int) fails AmountError {
   if amount < 0 { fail AmountError.negative(resource) }
   @usage[resource] = amount
 }
+
+// Whether each party has room for all that the other uses.
+fn have_room(a: Party, b: Party) -> Bool {
+  a.stock.has_room_for(b.usage) and b.stock.has_room_for(a.usage)
+}
+
+// What it means to have room, for the claims.
+pub spec fn fits(usage: Amounts, stock: Stock) -> Bool {
+  every resource, amount in usage { amount <= stock.left(resource) }
+}

@@ -59,6 +59,8 @@ pub Demand is Shown {
       :their_condition(condition) => "candidate's condition: {condition}"
       :my_mark(mark) => "asker's mark, not tolerated: {shown_name(mark)}"
       :their_mark(mark) => "candidate's mark, not tolerated: {shown_name(mark)}"
+      :my_use(resource) => "asker's use, no room: {shown_name(resource)}"
+      :their_use(resource) => "candidate's use, no room: {shown_name(resource)}"
     }
   }
 }

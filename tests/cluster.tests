@@ -15,6 +15,18 @@ pub fn machine(memory_gb: Int) -> Party {
   party
 }
 
+pub fn stocked(name: Str, memory_gb: Int) -> Party {
+  var party = Party(name)
+  party.set_stock("memory_gb", memory_gb)
+  party
+}
+
+pub fn using(name: Str, memory_gb: Int) -> Party {
+  var party = Party(name)
+  party.use("memory_gb", memory_gb)
+  party
+}
+
 pub fn machine_for(team: Str, memory_gb: Int) -> Party {
   var party = machine(memory_gb)
   party.need(their("team").equals(team))

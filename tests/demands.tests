@@ -32,7 +32,7 @@ test "among several demands the asker gives way on one, and a candidate on none"
   drop_demand(demand, edit asker, edit candidates)
   expect unmet_demands(asker, candidates[0]).keys() == match demand {
     :my_condition(_) | :their_mark(_) => demands_between_them().filter(other => other != demand)
-    :their_condition(_) | :my_mark(_) => demands_between_them()
+    :their_condition(_) | :my_mark(_) | :my_use(_) | :their_use(_) => demands_between_them()
   }
 }
 
@@ -92,6 +92,7 @@ test "dropping a demand changes nothing else about either side" {
     :their_condition(_) => offer.conditions = Set()
     :my_mark(_) => offer.tolerate("untrusted")
     :their_mark(_) => request.tolerate("preemptible")
+    :my_use(_) | :their_use(_) => {}
   }
 
   expect asker == request and candidates[0] == offer

@@ -6,6 +6,7 @@ import ./samples { Sample, written }
 
 type Level = Int where 0 <= it <= 2
 type Warning = loud | slow
+type Resource = cores | disks
 
 // Each side has a level and a kit, and either may be missing. A kit is a value of any kind. Wishes
 // about the level are granted more often, so that there are partners to put in order.
@@ -20,9 +21,42 @@ type Check =
 
 type Wish = just(Check) | either(Check, Check) | both(Check, Check)
 type Trait = needs(Wish) | prefers(Wish, i8) | marked(Warning) | tolerates(Warning)
-type Side { level: Level?, kit: Sample?, first: Trait?, second: Trait?, third: Trait? }
+type Use { resource: Resource, amount: Level }
+
+type Side {
+  level: Level?,
+  kit: Sample?,
+  first: Trait?,
+  second: Trait?,
+  third: Trait?,
+  cores: Level,
+  disks: Level,
+  first_use: Use?,
+  second_use: Use?,
+}
 
 fn Side.traits(self) -> List<Trait> { [@first, @second, @third].filter_map(slot => slot) }
+
+fn Side.stated_uses(self) -> List<Use> { [@first_use, @second_use].filter_map(slot => slot) }
+
+fn Side.stock(self, resource: Resource) -> Int {
+  if resource == :cores { @cores } else { @disks }
+}
+
+fn Side.used(self, resource: Resource) -> Int {
+  @stated_uses().last_where(stated => stated.resource == resource)?.amount else 0
+}
+
+// The resources that this side uses more of than the other has.
+fn Side.shortages(self, other: Side) -> List<Resource> {
+  @stated_uses()
+    .map(stated => stated.resource)
+    .filter(resource => @used(resource) > other.stock(resource))
+}
+
+fn Side.is_content_with(self, other: Side) -> Bool {
+  @complaints(other).is_empty() and @shortages(other).is_empty()
+}
 
 fn Side.is_passed(self, check: Check, other: Side) -> Bool {
   match check {
@@ -65,7 +99,7 @@ fn Side.score(self, other: Side) -> Int {
 fn model_partners(asker: Side, sides: [Side]) -> List<Int> {
   var found = List<Int>()
   for index, side in sides {
-    if asker.complaints(side).is_empty() and side.complaints(asker).is_empty() { found.push(index) }
+    if asker.is_content_with(side) and side.is_content_with(asker) { found.push(index) }
   }
 
   found.sorted_by(index => (-asker.score(sides[index]), -sides[index].score(asker)))
@@ -93,6 +127,8 @@ fn model_failures(asker: Side, sides: [Side]) -> List<Set<Demand>> {
       if held is :marked(warning) { failed.put(:their_mark(warning.name)) }
     }
 
+    for resource in asker.shortages(side) { failed.put(:my_use(resource.name)) }
+    for resource in side.shortages(asker) { failed.put(:their_use(resource.name)) }
     failed
   })
 }
@@ -111,7 +147,9 @@ fn model_findings(asker: Side, sides: [Side]) -> List<Finding> {
   findings = demands.map(demand => Finding {
     demand,
     removed: failures.count(failed => failed.has(demand)),
-    gain: failures.count(failed => failed.keys() == [demand]),
+    gain: failures.count(
+      failed => failed.keys() == [demand] and demand is not :my_use(_) | :their_use(_)
+    ),
   })
 
   findings.sorted_by(finding => -finding.removed)
@@ -141,6 +179,8 @@ fn Side.party(self) -> Party {
   var party = Party("")
   if @level is some(level) { party.set("level", Int(level)) }
   if @kit is some(kit) { party.set("kit", kit.value()) }
+  for resource in Resource.all { party.set_stock(resource.name, @stock(resource)) }
+  for stated in @stated_uses() { party.use(stated.resource.name, stated.amount) }
   for held in @traits() {
     match held {
       :needs(wish) => party.need(wish.condition())
@@ -153,7 +193,18 @@ fn Side.party(self) -> Party {
   party
 }
 
-test "the partners and their order are the model's" (asker: Side, sides: List<Side>) {
+type World { asker: Side, sides: List<Side> }
+
+// Uses make partners rarer, so each world is also tried without them.
+fn World.parties(self, has_uses: Bool) -> (Side, List<Side>) {
+  if has_uses { return (@asker, @sides) }
+  (@asker.without_uses(), @sides.map(side => side.without_uses()))
+}
+
+fn Side.without_uses(self) -> Side { Side { ..self, first_use: none, second_use: none } }
+
+test "the partners and their order are the model's" (drawn: World) {
+  (asker, sides) = drawn.parties(has_uses: each(true, false))
   expected = model_partners(asker, sides)
   match find(asker.party(), sides.map(side => side.party())) {
     :matched(matches) =>
@@ -162,10 +213,8 @@ test "the partners and their order are the model's" (asker: Side, sides: List<Si
   }
 }
 
-test "the findings, the suggestions and their orders are the model's" (
-  asker: Side,
-  sides: List<Side>,
-) {
+test "the findings, the suggestions and their orders are the model's" (drawn: World) {
+  (asker, sides) = drawn.parties(has_uses: each(true, false))
   expected = model_findings(asker, sides)
   explanation = explain(asker.party(), sides.map(side => side.party()))
   expect explanation.findings == expected
@@ -173,10 +222,8 @@ test "the findings, the suggestions and their orders are the model's" (
     == expected.filter(finding => finding.gain > 0).sorted_by(finding => -finding.gain)
 }
 
-test "dropping a demand gains what was reported, and loses nobody" (
-  asker: Side,
-  sides: List<Side>,
-) {
+test "dropping a demand gains what was reported, and loses nobody" (drawn: World) {
+  (asker, sides) = drawn.parties(has_uses: each(true, false))
   candidates = sides.map(side => side.party())
   before = model_partners(asker, sides)
   for finding in explain(asker.party(), candidates).findings {
@@ -194,16 +241,14 @@ fn Side.giving_way(self, demand: Demand) -> Party {
   match demand {
     :their_condition(condition) => _ = party.conditions.swap_remove(condition)
     :my_mark(mark) => party.tolerate(mark)
-    :my_condition(_) | :their_mark(_) => {}
+    :my_condition(_) | :their_mark(_) | :my_use(_) | :their_use(_) => {}
   }
 
   party
 }
 
-test "a candidate gives way exactly if the demand is all that it fails" (
-  asker: Side,
-  sides: List<Side>,
-) {
+test "a candidate gives way exactly if the demand is all that it fails" (drawn: World) {
+  (asker, sides) = drawn.parties(has_uses: each(true, false))
   failures = model_failures(asker, sides)
 
   // Some of these remove nobody, and some are made by nobody.

@@ -117,7 +117,7 @@ fn demands_that_name(text: Str) -> List<Demand> {
     all_of([their("x").equals(my(text)), their("x").is_present()]),
   ]
   conditions.flat_map(condition => [Demand.my_condition(condition), :their_condition(condition)])
-    + [Demand.my_mark(text), :their_mark(text)]
+    + [Demand.my_mark(text), :their_mark(text), :my_use(text), :their_use(text)]
 }
 
 // Text that's made of these is hard to see, or looks like the wording around it.
