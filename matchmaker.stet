@@ -1,5 +1,5 @@
 // Matches requests with offers when both sides have demands, and explains which demands leave a
-// request with no partner.
+// request with no partner. It also places a queue of requests on offers that can fill up.
 
 pub module
 
@@ -7,9 +7,18 @@ import json
 import type_parts { Array, Slice }
 import unicode
 import ./number { Relation }
-import ./stock as stocks { amount_of }
+import ./stock as stocks { amount_of, has_taken }
 
-part values, conditions, builders, parties, resources, ranking, demands, explanation, wording
+part values
+part conditions
+part builders
+part parties
+part resources
+part ranking
+part demands
+part explanation
+part placing
+part wording
 
 pub type Outcome = matched(List<Match>) | unmatched(Explanation)
 

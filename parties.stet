@@ -3,7 +3,7 @@ part of matchmaker
 
 // A request or an offer. One type serves for both, so that either can ask.
 pub data Party {
-  // This is only a label for the caller. Conditions can't see it, and it needn't be unique.
+  // Matching ignores this, so it needn't be unique. An offer holds a placed request by its name.
   name: Text,
   attributes: Attributes = Map(),
   conditions: Set<Condition> = Set(),

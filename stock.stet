@@ -53,6 +53,10 @@ internal fn Stock.has_room_for(self, usage: Amounts) -> Bool {
   usage.all((resource, amount) => amount <= @left(resource))
 }
 
+internal fn Stock.has_room_when_empty_for(self, usage: Amounts) -> Bool {
+  usage.all((resource, amount) => amount <= @total(resource))
+}
+
 internal fn Stock.set_total(edit self, resource: Str, total: Amount) {
   proved require total >= @held(resource)
   claim every other: Text {

@@ -1,0 +1,98 @@
+// Places requests on offers, which hold what they use.
+part of matchmaker
+
+// What became of one request. `already_placed` has the position of the first offer that holds its
+// name. One that's `waiting` would have a partner if the offers held nothing.
+pub type Placement = already_placed(Size) | placed(Match) | waiting | unmatched
+
+// Gives each request in turn to its best partner among the offers, given what they have left.
+pub fn place(queue: [Party], edit offers: [Party]) -> List<Placement> {
+  claim are_turns(queue, result, old offers, offers)
+
+  var placements = List<Placement>()
+  for request in queue { placements.push(place_request(request, edit offers)) }
+  placements
+}
+
+fn place_request(request: Party, edit offers: [Party]) -> Placement {
+  claim is_turn(request, result, old offers, offers)
+
+  if offers.find_where(offer => offer.stock.holds(request.name)) is some(index) {
+    return :already_placed(index)
+  }
+
+  matches = partners(request, offers)
+  if matches.first() is some(best) {
+    offers[best.index].stock.hold(request.name, request.usage)
+    return :placed(best)
+  }
+
+  if offers.any(offer => is_match_when_empty(request, offer)) { :waiting } else { :unmatched }
+}
+
+// Whether the two would match if the offer held nothing.
+fn is_match_when_empty(request: Party, offer: Party) -> Bool {
+  claim result == could_be_partners(request, offer)
+
+  offer.stock.has_room_when_empty_for(request.usage)
+    and request.stock.has_room_for(offer.usage)
+    and request.accepts(offer)
+    and offer.accepts(request)
+}
+
+// The claims above are written in terms of these definitions.
+
+// Whether each request has had its turn, starting from the offers as the one before it left them.
+pub spec fn are_turns(
+  queue: [Party],
+  placements: [Placement],
+  before: [Party],
+  after: [Party],
+) -> Bool {
+  if placements.size != queue.size { return false }
+  if queue.is_empty() { return identical(after, before) }
+  last = queue.size - 1
+  any between: List<Party> {
+    are_turns(queue[..last], placements[..last], before, between)
+      and is_turn(queue[last], placements[last], between, after)
+  }
+}
+
+pub spec fn is_turn(request: Party, placement: Placement, before: [Party], after: [Party]) -> Bool {
+  is_right_placement(placement, request, before)
+    and after.size == before.size
+    and every index, offer in after {
+      if placement is :placed(found) and found.index == index {
+        identical(offer, Party { ..before[index], stock: offer.stock })
+          and has_taken(offer.stock, before[index].stock, request.name, request.usage)
+      } else {
+        identical(offer, before[index])
+      }
+    }
+}
+
+pub spec fn is_right_placement(placement: Placement, request: Party, offers: [Party]) -> Bool {
+  is_new = every offer in offers { not offer.stock.holds(request.name) }
+  has_no_partner = every offer in offers { not are_partners(request, offer) }
+  could_have_one = any offer in offers { could_be_partners(request, offer) }
+  match placement {
+    :already_placed(index) => index < offers.size
+      and offers[index].stock.holds(request.name)
+      and every earlier in 0..index { not offers[earlier].stock.holds(request.name) }
+    :placed(found) => is_new and is_first_partner(found, request, offers)
+    :waiting => is_new and has_no_partner and could_have_one
+    :unmatched => is_new and has_no_partner and not could_have_one
+  }
+}
+
+pub spec fn is_first_partner(found: Match, request: Party, offers: [Party]) -> Bool {
+  is_right_match(found, request, offers) and every other: Match {
+    if is_right_match(other, request, offers) { not outranks(other, found) }
+  }
+}
+
+pub spec fn could_be_partners(request: Party, offer: Party) -> Bool {
+  accept_each_other(request, offer)
+    and fits(offer.usage, request.stock)
+    and every resource, amount in request.usage { amount <= offer.stock.total(resource) }
+}
