@@ -7,7 +7,7 @@ import json
 import type_parts { Array, Slice }
 import unicode
 import ./number { Relation }
-import ./stock as stocks { amount_of, has_taken }
+import ./stock as stocks { amount_of, has_released, has_taken }
 
 part values
 part conditions

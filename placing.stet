@@ -1,4 +1,4 @@
-// Places requests on offers, which hold what they use.
+// Places requests on offers, which hold what they use until they're released.
 part of matchmaker
 
 // What became of one request. `already_placed` has the position of the first offer that holds its
@@ -38,6 +38,24 @@ fn is_match_when_empty(request: Party, offer: Party) -> Bool {
     and request.stock.has_room_for(offer.usage)
     and request.accepts(offer)
     and offer.accepts(request)
+}
+
+// Frees what the name took from each offer that holds it, and returns how many did.
+pub fn release(name: Str, edit offers: [Party]) -> Int {
+  claim result == (old offers).count(offer => offer.stock.holds(name))
+  claim offers.size == old offers.size
+  claim every index, offer in offers {
+    before = (old offers)[index]
+    identical(offer, Party { ..before, stock: offer.stock })
+      and has_released(offer.stock, before.stock, name)
+  }
+
+  var holders = 0
+  for edit offer in offers {
+    if offer.stock.release(name) { holders += 1 }
+  }
+
+  holders
 }
 
 // The claims above are written in terms of these definitions.

@@ -1,4 +1,5 @@
-import matchmaker { Finding, Match, Party, Placement, drop_demand, explain, place, their }
+import matchmaker { Finding, Match, Party, Placement }
+import matchmaker { drop_demand, explain, place, release, their }
 import ./cluster { stocked, using }
 
 fn oak_and_elm() -> List<Party> {
@@ -123,4 +124,43 @@ test "with no offers a request is unmatched, and an empty queue does nothing" {
   var nobody = List<Party>(), offers = oak_and_elm()
   expect place([Party("a")], edit nobody) == [Placement.unmatched]
   expect place([], edit offers).is_empty() and offers == oak_and_elm()
+}
+
+test "a release gives back what was taken, and lets a waiting job in" {
+  var offers = oak_and_elm(), queue = five_jobs()
+  _ = place(queue, edit offers)
+  _ = place(queue, edit offers)
+  queue[0].use("memory_gb", 1)
+  expect release("a", edit offers) == 1
+  expect memory_left(offers) == [64, 0] and offers[0].stock.left("gpus") == 2
+  expect release("a", edit offers) == 0
+
+  expect release("c", edit offers) == 1
+  expect place([queue[1]], edit offers) == [placed_on(0)] and memory_left(offers) == [32, 0]
+
+  before = copy offers
+  expect offers[0].set_stock("memory_gb", 95) fails :below_held("memory_gb", 96)
+  expect offers == before
+
+  offers[0].set_stock("memory_gb", 96)
+  expect memory_left(offers) == [0, 0]
+}
+
+test "a name is held once, and is released wherever its offer now is" {
+  var offers = oak_and_elm()
+  expect place([using("x", 32), using("x", 16), using("y", 96)], edit offers)
+    == [placed_on(0), :already_placed(0), placed_on(0)]
+  expect memory_left(offers) == [0, 64]
+
+  offers.reverse()
+  expect release("x", edit offers) == 1 and memory_left(offers) == [64, 32]
+}
+
+test "a name that was placed on two offers is found on the first, and released from both" {
+  var offers = oak_and_elm()
+  _ = place([using("x", 16)], edit offers[1..])
+  _ = place([using("x", 100)], edit offers[..1])
+  expect place([using("x", 1_000)], edit offers) == [Placement.already_placed(0)]
+  expect release("X", edit offers) == 0
+  expect release("x", edit offers) == 2 and offers == oak_and_elm()
 }
