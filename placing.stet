@@ -7,10 +7,25 @@ pub type Placement = already_placed(Size) | placed(Match) | waiting | unmatched
 
 // Gives each request in turn to its best partner among the offers, given what they have left.
 pub fn place(queue: [Party], edit offers: [Party]) -> List<Placement> {
-  claim are_turns(queue, result, old offers, offers)
+  claim any history: History { are_turns(history, queue, result, old offers, offers) }
+
+  // Nothing is moved or evicted, and no request ends up without an offer that could take it.
+  claim result.size == queue.size and have_only_filled(offers, old offers)
+  claim every turn, request in queue { is_settled(result[turn], request, old offers, offers) }
 
   var placements = List<Placement>()
-  for request in queue { placements.push(place_request(request, edit offers)) }
+  spec var so_far = History { states: [offers] }
+  for turn, request in queue {
+    invariant placements.size == turn and have_only_filled(offers, old offers)
+    invariant are_turns(so_far, queue[..turn], placements, old offers, offers)
+    invariant every earlier in 0..turn {
+      is_settled(placements[earlier], queue[earlier], old offers, offers)
+    }
+
+    placements.push(place_request(request, edit offers))
+    spec so_far = History { states: so_far.states + [offers] }
+  }
+
   placements
 }
 
@@ -60,20 +75,25 @@ pub fn release(name: Str, edit offers: [Party]) -> Int {
 
 // The claims above are written in terms of these definitions.
 
+// The offers as they were at first, and then after each request's turn.
+pub spec data History { states: List<List<Party>> }
+
 // Whether each request has had its turn, starting from the offers as the one before it left them.
 pub spec fn are_turns(
+  history: History,
   queue: [Party],
   placements: [Placement],
   before: [Party],
   after: [Party],
 ) -> Bool {
-  if placements.size != queue.size { return false }
-  if queue.is_empty() { return identical(after, before) }
-  last = queue.size - 1
-  any between: List<Party> {
-    are_turns(queue[..last], placements[..last], before, between)
-      and is_turn(queue[last], placements[last], between, after)
-  }
+  states = history.states
+  placements.size == queue.size
+    and states.size == queue.size + 1
+    and identical(states[0], before)
+    and identical(states[queue.size], after)
+    and every turn, request in queue {
+      is_turn(request, placements[turn], states[turn], states[turn + 1])
+    }
 }
 
 pub spec fn is_turn(request: Party, placement: Placement, before: [Party], after: [Party]) -> Bool {
@@ -106,6 +126,46 @@ pub spec fn is_right_placement(placement: Placement, request: Party, offers: [Pa
 pub spec fn is_first_partner(found: Match, request: Party, offers: [Party]) -> Bool {
   is_right_match(found, request, offers) and every other: Match {
     if is_right_match(other, request, offers) { not outranks(other, found) }
+  }
+}
+
+// Whether all that has changed is that the offers hold more.
+pub spec fn have_only_filled(after: [Party], before: [Party]) -> Bool {
+  after.size == before.size
+    and every index, offer in after { has_only_filled(offer, before[index]) }
+}
+
+pub spec fn has_only_filled(after: Party, before: Party) -> Bool {
+  identical(after, Party { ..before, stock: after.stock })
+    and (every name: Text {
+      if before.stock.holds(name) {
+        identical(after.stock.taken_by(name), before.stock.taken_by(name))
+      }
+    })
+    and every resource: Text {
+      after.stock.total(resource) == before.stock.total(resource)
+        and after.stock.left(resource) <= before.stock.left(resource)
+    }
+}
+
+// Whether what a request was told is still true once the whole queue has been placed.
+pub spec fn is_settled(
+  placement: Placement,
+  request: Party,
+  before: [Party],
+  after: [Party],
+) -> Bool {
+  match placement {
+    :already_placed(index) => index < after.size and after[index].stock.holds(request.name)
+    :placed(found) => found.index < before.size
+      and found.index < after.size
+      and are_partners(request, before[found.index])
+      and (after[found.index].stock.taken_by(request.name) is some(taken)
+        and identical(taken, request.usage))
+      and every index, offer in after {
+        index == found.index or not offer.stock.holds(request.name)
+      }
+    :waiting | :unmatched => every offer in after { not are_partners(request, offer) }
   }
 }
 

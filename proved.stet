@@ -2,6 +2,7 @@
 // package's users can't import it.
 import ./matchmaker { Attributes, Comparison, Demand, Operator, Party, Preference, ToValue, Value }
 import ./matchmaker { Condition, Number, Operand, ToOperand, all_of, any_of, my, their }
+import ./matchmaker { Stock, could_be_partners }
 import ./matchmaker { ListKind, NumberKind, SingleKind }
 import ./matchmaker {
   are_partners, blocks_alone, compares, gained_without, is_use, preferred_weight,
@@ -255,6 +256,27 @@ pub fn only_the_gained_give_way(
     identical(relaxed[pick], candidates[pick])
       or (not are_partners(asker, candidates[pick]) and are_partners(relaxed_asker, relaxed[pick]))
   )
+}
+
+// However a party came by its stock, it holds no more than that, and none of it is lost.
+pub proof fn stock_adds_up(offer: Party, resource: Text) {
+  claim 0 <= offer.stock.held(resource) <= offer.stock.total(resource)
+  claim offer.stock.held(resource) + offer.stock.left(resource) == offer.stock.total(resource)
+}
+
+// Nobody is handed a partner that uses more than they have left.
+pub proof fn nobody_is_overbooked(a: Party, b: Party, resource: Text) {
+  require b.usage.get(resource) is some(amount) and amount > a.stock.left(resource)
+  claim not is_match(a, b) and not is_match(b, a)
+}
+
+// A request waits for just those offers that really would match it, once they held nothing.
+pub proof fn waiting_is_worthwhile(request: Party, offer: Party, emptied: Stock) {
+  require every name: Text { not emptied.holds(name) }
+  require every resource: Text { emptied.total(resource) == offer.stock.total(resource) }
+  claim could_be_partners(request, offer) == is_match(request, Party { ..offer, stock: emptied })
+
+  emptied.is_all_left_when_empty()
 }
 
 // Drops the demand for real, and matches again.

@@ -147,3 +147,10 @@ pub spec fn has_released(after: Stock, before: Stock, name: Str) -> Bool {
   taken = before.taken_by(name) else return identical(after, before)
   has_taken(before, after, name, taken)
 }
+
+internal proof fn Stock.is_all_left_when_empty(self) {
+  require every name: Text { not @holds(name) }
+  claim every resource: Text { @left(resource) == @total(resource) }
+
+  prove @holdings.is_empty() by { cases @holdings.size > 0 and @holds(@holdings.key_at(0)) }
+}
