@@ -1,5 +1,5 @@
 # matchmaker
-A Stet package that matches requests with offers when both sides have demands. A job needs a machine with enough memory, while the machine accepts only jobs from certain teams. It lists the mutually acceptable partners in order of preference. When there are none, it shows how many candidates each demand removed, and which single demand could be dropped to gain some.
+A Stet package that matches requests with offers when both sides have demands. A job needs a machine with enough memory, while the machine accepts only jobs from certain teams. It lists the mutually acceptable partners in order of preference. When there are none, it shows how many candidates each demand removed, and which single demand could be dropped to gain some. It can also place a queue of requests on offers that fill up.
 
 ## Using it
 Add it to your project with `stet add PATH/TO/THIS/FOLDER local/matchmaker`. It does no input or output, so it needs no grants.
@@ -49,6 +49,10 @@ Requests and offers are both a `Party`, so either can ask.
 | `prefer(condition, weight)` | Adds the weight to the score of each partner that meets the condition. It can be negative, and is 1 if it's left out. |
 | `mark(name)` | Adds a warning mark, which every partner has to tolerate. |
 | `tolerate(name)` | Accepts partners that have this mark. |
+| `set_stock(resource, amount)` | States how much of a resource it has in all, including what it holds. |
+| `use(resource, amount)` | States how much of a partner's resource it uses. Every partner has to have that much left. |
+
+An amount is from 0 to 2^63 − 1. It's 0 until it's stated, and stating it again replaces it. Both calls fail with the `AmountError` `:negative(resource)` for a negative amount, and `set_stock` fails with `:below_held(resource, held)` for less than is held. A call that fails changes nothing. Resources aren't attributes, so conditions and preferences don't see them.
 
 A condition starts with `their("name")`, and compares that attribute with a value, or with one of your own as `my("name")`.
 
@@ -76,7 +80,9 @@ A missing attribute satisfies no comparison, not even `differs_from`, and nor do
 | `drop_demand(demand, edit asker, edit candidates)` | Drops a condition from the side that makes it, or has the other side tolerate a mark. A candidate only changes if that makes it a new partner. |
 | `is_match(a, b)`, `unmet_demands(asker, candidate)` | Whether one pair matches, and what keeps it apart. |
 
-A *demand* is a condition or a mark, on either side. A candidate counts as removed by every demand that it fails. One that several candidates make is a single demand.
+A *demand* is a condition, a mark or a use that finds no room, on either side. A candidate counts as removed by every demand that it fails. One that several candidates make is a single demand, and so are their uses of one resource, whatever the amounts.
+
+A job can't just need less, so a use always has a gain of 0, and dropping it changes nothing. A candidate that it removes counts toward no other demand's gain.
 
 Dropping the asker's condition or a candidate's mark changes the asker, whatever the gain. Dropping a candidate's condition or the asker's mark changes just the candidates that this demand alone keeps from the asker, so as many change as the finding's `gain`. The others stay exactly as they were, and the demand may show again in a later explanation. So dropping never gains a candidate that would have to give way on two demands. Those that are gained stay changed for later askers too, so give `drop_demand` a copy of the candidates if you only want to see what would happen.
 
@@ -84,16 +90,90 @@ An asker that's among its own candidates is treated like any other, so it can be
 
 Each call looks at every candidate. For a million that each had a condition of their own, matching took about 0.3 s and explaining about 1.4 s. A list in a condition is searched afresh for each candidate.
 
+### Placing a queue
+Matching reserves nothing. `place` does, and every later call sees what's left. This is demo/queue.stet:
+
+```stet
+import local/matchmaker { Party, explain, place, release }
+
+fn job(name: Str, memory_gb: Int) -> Party {
+  var party = Party(name)
+  party.use("memory_gb", memory_gb)
+  party
+}
+
+fn run_queue(queue: [Party], edit machines: [Party]) {
+  for turn, placement in place(queue, edit machines) {
+    outcome = match placement {
+      :placed(found) => "placed on {machines[found.index].name}"
+      :already_placed(index) => "already on {machines[index].name}"
+      :waiting => "waiting"
+      :unmatched => "unmatched"
+    }
+
+    Console.print("{queue[turn].name} is {outcome}")
+  }
+}
+
+fn main() {
+  var machines = [Party("oak")]
+  machines[0].set_stock("memory_gb", 128)
+  queue = [job("training", 96), job("indexing", 64), job("backup", 32)]
+  run_queue(queue, edit machines)
+  Console.print("{explain(queue[1], machines)}")
+
+  _ = release("training", edit machines)
+  run_queue(queue[1..], edit machines)
+  Console.print("oak has {machines[0].stock.left("memory_gb")} GB left")
+}
+```
+```text
+training is placed on oak
+indexing is waiting
+backup is placed on oak
+Candidates removed by each demand, out of 1:
+  1  asker's use, no room: memory_gb
+Dropping any one demand would gain no partner.
+indexing is placed on oak
+backup is already on oak
+oak has 32 GB left
+```
+
+`place(queue, edit offers)` gives each request a `Placement`, in turn. The first row that fits applies.
+
+| Placement | When |
+|-|-|
+| `:already_placed(index)` | An offer holds the request's name, and `index` is the first that does. Nothing more is taken, so the same queue can be passed again. |
+| `:placed(found)` | It has a partner, given what's left at that moment, and `found` is the first `Match`. That offer now holds the request's name and all that it uses, even if that's nothing. |
+| `:waiting` | It would have a partner if the offers held nothing. |
+| `:unmatched` | It would have none even then. |
+
+A request that isn't placed takes nothing, and doesn't hold up those behind it. Nothing is ever moved or evicted. Only the offers come to hold anything: a request needs room for what an offer uses, but its own stock isn't drawn on. Matching ignores names, so a placed request's own holding counts against it like any other.
+
+| Call | What it gives |
+|-|-|
+| `release(name, edit offers)` | Frees the name from each offer that holds it, and returns how many did. Each gets back exactly what was taken. |
+| `offer.stock.held_names()`, `offer.stock.holds(name)` | The names that it holds, in no promised order, or whether it holds one. |
+| `offer.stock.taken_by(name)` | What that name took, as a Map from each resource to its amount, or none if it isn't held. |
+| `offer.stock.left(resource)`, `held(resource)`, `total(resource)` | How much is left, how much is held, and the whole stock. |
+
+Each request is matched against every offer. Placing 100,000 requests on one offer took about 20 ms, and placing 30,000 on 10,000 offers took about 16 s.
+
 ## What's proved
-- Two parties match exactly when each meets all of the other's conditions and tolerates all of its marks, whichever asks.
+- Two parties match exactly when each meets all of the other's conditions, tolerates all of its marks and has room for all that it uses, whichever asks.
 - Each comparison means what the table above says, for values of every kind. It's never satisfied if an attribute that it names is missing, on either side, and it never holds along with its opposite.
 - Two Ints compare as Ints do, and two floats as floats do. An Int between -2^53 and 2^53 compares with a float by its exact value, and makes the same demand as that float, as in `at_least(64)` and `at_least(64.0)`.
 - No change to either side's preferences makes or breaks a match.
 - `partners` lists every partner once and nobody else, with the right scores and in the order given above. `find` gives that list unless it's empty, and then gives the explanation.
 - An explanation lists each of the asker's conditions and every other demand that removed anyone, once each, and nothing else. Its counts are exact. Those that removed the most are first, and ties are in the order that NOTES.md gives.
-- Dropping a suggested demand and matching again gains exactly the number of partners reported. Every demand that would gain some is suggested once, largest gain first, and ties keep the order of the findings.
-- `drop_demand` only removes that condition, keeping the order of the rest, or adds that toleration. So it loses no partner and moves no score.
+- Dropping a suggested demand and matching again gains exactly the number of partners reported, however full the offers are. Every demand that would gain some is suggested once, largest gain first, and ties keep the order of the findings.
+- `drop_demand` only removes that condition, keeping the order of the rest, or adds that toleration. So it loses no partner and moves no score. A use has a gain of 0, and dropping it changes nothing.
 - Dropping a candidate's condition or the asker's mark changes each candidate that it alone kept from the asker, and doesn't change the asker. Whatever is dropped, a candidate that isn't gained is left exactly as it was.
+- No party ever holds more than its stock. What its names took and what's left always add up to the stock.
+- `place` gives each request the placement in the table above, given the offers as the requests before it left them. A placed request's offer takes its name and its uses, and nothing else changes.
+- Once a whole queue is placed, nothing that was held has moved. Each request that was placed is on a partner, and no other of the offers holds its name. None that's waiting or unmatched has a partner among them.
+- `release` counts the offers that held the name, gives each back exactly what that name took, and changes nothing else.
+- `set_stock` and `use` fail exactly when the amount is negative or the stock would be below what's held, and then change nothing. Otherwise they record that amount, and change nothing else.
 - `set`, `need`, `prefer`, `mark` and `tolerate` record what they're given, and change nothing else. A weight that's left out is 1. `their`, `my`, `any_of` and `all_of` make the conditions that they're named for.
 - A number, text or Bool is compared just as it was given, as an attribute or in any comparison that takes it. So is a list of text or of `Value`s.
 
@@ -103,10 +183,12 @@ The proofs are about calls that return, and say nothing about how long one takes
 - That other lists, and arrays, keep their items. They go through the same code as the lists above.
 - An Int beyond 2^53 against a float, which is compared with exact arithmetic around each power of two, and at drawn points between them.
 - That a value of the wrong kind doesn't compile, which is tried for each comparison with each type.
+- Which `AmountError` a refused amount gives.
+- That a queue of 100,000 is placed on one offer, placed again and released within 5 s.
 - How everything is printed, including the counts in a printed explanation, and that no name or text can hide a character, forge a line or make two demands print the same.
 - That a pool of 200,000 can be matched and explained, that a long condition isn't copied for each candidate, and that one nested 20,000 deep is about as quick as a flat one.
 
-Every operator is also compared with a plain model on every two of 131 small values, and so are matching and explaining, on generated parties.
+Every operator is also compared with a plain model on every two of 131 small values, and so are matching and explaining, on generated parties. Placing, releasing and restating a stock are compared with another, on generated steps.
 
 ## What's checked at run time
-Conditions and lists are handled by recursion, so one that's nested deeply enough runs out of stack, which panics. In a native program, a condition 300,000 deep worked, and printing one 500,000 deep didn't. The counters in an explanation are checked for overflow.
+Conditions and lists are handled by recursion, so one that's nested deeply enough runs out of stack, which panics. In a native program, a condition 300,000 deep worked, and printing one 500,000 deep didn't. The counters in an explanation are checked for overflow, and so is the arithmetic on a stock.
