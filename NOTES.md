@@ -1,15 +1,15 @@
 # Notes
 
 ## Open questions about the spec
-None.
+- Should a limit shorten the suggestions too? A finding that's left out may have a gain, and the ticket on shortening has no such case. Rule 6 says that it has to be suggested, so today the limit only cuts the findings. A shortened explanation can therefore still be long, if many demands would each gain a partner. Cutting those too would need an exception to rule 6, and wording for the ones that aren't shown.
 
 ## Rules that must always hold
 1. I'm matched with a partner exactly when each of us meets all of the other's conditions, tolerates all of the other's marks and has room for all that the other uses, whichever of us asks.
 2. A missing attribute never satisfies a comparison, not even "differs from" or "is none of".
 3. No preference, however heavy, gains me a partner or loses me one.
 4. Every partner is listed once, and none comes after one that I prefer less.
-5. I'm told exactly how many candidates each demand removed, and no demand is listed twice.
-6. If I drop a suggested demand, I gain exactly as many partners as I was told, however full the offers are, and every demand that would gain me some is suggested.
+5. I'm told exactly how many candidates each demand removed, unless I have its finding left out by shortening, and no demand is listed twice.
+6. If I drop a suggested demand, I gain exactly as many partners as I was told, however full the offers are, and every demand that would gain me some is suggested, even by a shortened explanation.
 7. Dropping a demand changes nothing else about me or the candidates, so I lose no partner and no score moves.
 8. A candidate that I don't gain by dropping a demand is left exactly as it was.
 9. A call that compiles makes the condition that it's named for, with the value that I gave it.
@@ -17,6 +17,8 @@ None.
 11. A request is placed only with a partner, and none is left waiting or unmatched while an offer would be its partner.
 12. Placing changes only what the offers hold, and never moves or evicts anything. A name that one of them holds takes nothing more.
 13. When I release a name, each offer that held it gets back exactly what was taken, and nothing else changes.
+14. When I shorten an explanation, a finding that's kept has exactly the counts that it had.
+15. However often I shorten an explanation, the findings that are kept and the number left out add up to those of the full one.
 
 ## Other rules
 - A candidate counts under every demand that it fails, so the counts can add up to more than the number of candidates.
@@ -37,6 +39,8 @@ None.
 - Conditions are the same demand only if they're written the same way. One that uses `my` is the same demand for every candidate that makes it, whatever their own values are.
 - Findings that removed equally many keep the order in which they came up: the asker's conditions, and then the rest by candidate. For one candidate, that's its conditions, the asker's marks, its own marks, the asker's uses and then its own uses, each in the order they were first stated.
 - Suggestions with equal gains keep the order of the findings, so the one that removed more comes first.
+- Shortening keeps the findings that removed the most, and a tie at the cut goes to the earlier one. If a caller has put the findings in another order, it first puts those that removed the most back in front.
+- A negative limit is a failure that the caller can catch.
 - Matching reserves nothing, so one offer can be a partner of many requests. It ignores names, so a placed request's own holding counts against it.
 - An amount is from 0 to 2^63 − 1, is 0 until it's stated, and is replaced if it's stated again. A negative one, or a stock below what's held, is a failure that the caller can catch, and changes nothing.
 - Conditions and preferences don't see resources.
