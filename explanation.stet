@@ -8,13 +8,23 @@ pub data Finding { demand: Demand, removed: Int, gain: Int }
 
 // The findings are for each of the asker's conditions, and every other demand that removed anyone.
 // Those that removed the most come first, and ties keep the order in which they came up.
-pub data Explanation { candidate_count: Size, findings: List<Finding> }
+// Shortening leaves some out and counts them. Those that have a gain still have to be suggested, so
+// they move to `left_out_with_gain`, in the same order.
+pub data Explanation {
+  candidate_count: Size,
+  findings: List<Finding>,
+  left_out: Size = 0,
+  left_out_with_gain: List<Finding> = [],
+}
+
+pub data NegativeLimit { limit: Int }
 
 type Tally { removed: Int = 0, gain: Int = 0 }
 
 // Says how many candidates each demand removes, whether or not any partners are left.
 pub fn explain(asker: Party, candidates: [Party]) -> Explanation {
   claim result.candidate_count == candidates.size
+  claim result.left_out == 0 and result.left_out_with_gain.is_empty()
   claim every finding in result.findings {
     finding.removed == removed_by(finding.demand, asker, candidates)
       and finding.gain == gained_without(finding.demand, asker, candidates)
@@ -44,26 +54,48 @@ pub fn explain(asker: Party, candidates: [Party]) -> Explanation {
 }
 
 // Returns the demands that would each gain some partners if dropped alone, largest gain first.
-// Those with equal gains keep the order of the findings.
+// Those with equal gains keep the order of the findings. Shortening loses none of them.
 pub fn Explanation.suggestions(self) -> List<Finding> {
-  claim every finding in result { finding.gain > 0 and @findings.has(finding) }
-  claim every finding in @findings { finding.gain <= 0 or result.has(finding) }
+  spec known = @findings + @left_out_with_gain
+
+  claim every finding in result { finding.gain > 0 and known.has(finding) }
+  claim every finding in known { finding.gain <= 0 or result.has(finding) }
   claim every i in 1..result.size { result[i - 1].gain >= result[i].gain }
-  claim if @findings.all_distinct(finding => finding.demand) {
+  claim if known.all_distinct(finding => finding.demand) {
     result.all_distinct(finding => finding.demand)
   }
 
   claim every later in 0..result.size {
     every earlier in 0..later {
       result[earlier].gain != result[later].gain
-        or appears_before(@findings, result[earlier], result[later])
+        or appears_before(known, result[earlier], result[later])
     }
   }
 
-  var helpful = @findings.filter(finding => finding.gain > 0)
+  var helpful = with_gain(@findings) + with_gain(@left_out_with_gain)
   helpful.sort_with((a, b) => a.gain > b.gain)
   helpful
 }
+
+// Returns a copy that keeps just the `limit` findings that removed the most, and counts the rest as
+// left out. A tie at the cut goes to the earlier finding.
+pub fn Explanation.shortened(self, limit: Int) -> Explanation fails NegativeLimit {
+  if limit < 0 { fail NegativeLimit { limit } }
+
+  // They're already in this order, unless the caller has rearranged them.
+  var ranked = copy @findings
+  ranked.sort_with((a, b) => a.removed > b.removed)
+
+  cut = min(limit, ranked.size)
+  Explanation {
+    candidate_count: @candidate_count,
+    findings: copy ranked[..cut],
+    left_out: @left_out + (ranked.size - cut),
+    left_out_with_gain: with_gain(ranked[cut..]) + @left_out_with_gain,
+  }
+}
+
+fn with_gain(findings: [Finding]) -> List<Finding> { findings.filter(finding => finding.gain > 0) }
 
 fn tally(asker: Party, candidates: [Party]) -> Map<Demand, Tally> {
   claim every demand: Demand { is_tallied(demand, result, asker, candidates) }

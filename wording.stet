@@ -75,6 +75,10 @@ pub AmountError is Shown {
   }
 }
 
+pub NegativeLimit is Shown {
+  fn text(self) -> Text { "an explanation can't be shortened to {@limit} findings" }
+}
+
 pub Explanation is Shown {
   fn text(self) -> Text {
     if @candidate_count == 0 { return "There are no candidates." }
