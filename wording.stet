@@ -82,9 +82,15 @@ pub NegativeLimit is Shown {
 pub Explanation is Shown {
   fn text(self) -> Text {
     if @candidate_count == 0 { return "There are no candidates." }
-    if @findings.is_empty() { return "No demand removed a candidate." }
+    if @findings.is_empty() and @left_out == 0 { return "No demand removed a candidate." }
 
-    removals = count_table(@findings, finding => finding.removed)
+    var removals = ""
+    if not @findings.is_empty() {
+      removals.add("{count_table(@findings, finding => finding.removed)}\n")
+    }
+
+    if @left_out > 0 { removals.add("  and {@left_out} more\n") }
+
     suggestions = @suggestions()
     advice = if suggestions.is_empty() {
       "Dropping any one demand would gain no partner."
@@ -92,7 +98,7 @@ pub Explanation is Shown {
       "Partners gained by dropping one demand:\n{count_table(suggestions, finding => finding.gain)}"
     }
 
-    "Candidates removed by each demand, out of {@candidate_count}:\n{removals}\n{advice}"
+    "Candidates removed by each demand, out of {@candidate_count}:\n{removals}{advice}"
   }
 }
 

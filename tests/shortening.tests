@@ -100,3 +100,61 @@ test "suggestions with equal gains keep their order, however they came to be lef
   expect full.suggestions().size == 4
   expect full.shortened(each(0..=4)).shortened(each(0..=4)).suggestions() == full.suggestions()
 }
+
+test "the printed findings are followed by how many are left out" {
+  full = of_five()
+  short = each(full.shortened(2), full.shortened(3).shortened(2), full.shortened(2).shortened(10))
+  expect "{short}" == """
+    Candidates removed by each demand, out of 5:
+      4  asker's condition: memory_gb >= 64
+      2  candidate's condition: team == "speech"
+      and 2 more
+    Partners gained by dropping one demand:
+      1  asker's condition: memory_gb >= 64
+      1  candidate's condition: team == "speech"
+    """
+}
+
+expect "{of_five().shortened(3)}".lines()[3..5]
+  == ["  1  candidate's mark, not tolerated: preemptible", "  and 1 more"]
+
+test "with nothing left out, it prints as the full explanation does" {
+  expect "{of_five().shortened(each(4, Int.max_value()))}" == "{of_five()}"
+  expect "{explain(Party("job"), [yew()]).shortened(0)}" == "No demand removed a candidate."
+}
+
+test "with every finding left out, it doesn't say that no demand removed a candidate" {
+  expect "{explain(vision_job(), [elm(), ash(), fir()]).shortened(0)}" == """
+    Candidates removed by each demand, out of 3:
+      and 4 more
+    Dropping any one demand would gain no partner.
+    """
+}
+
+expect "{explain(vision_job(), []).shortened(0)}" == "There are no candidates."
+
+test "nor that no drop would help, when one that's left out would" {
+  expect "{explain(vision_job(), [elm(), fir(), preemptible(64)]).shortened(1)}" == """
+    Candidates removed by each demand, out of 3:
+      2  asker's condition: memory_gb >= 64
+      and 3 more
+    Partners gained by dropping one demand:
+      1  candidate's mark, not tolerated: preemptible
+    """
+}
+
+test "the line for the rest begins with two spaces, however wide the counts are" {
+  machines = List.filled_by(100_000, index => {
+    var party = machine(32)
+    party.need(their("hours").at_most(index + 1))
+    party
+  })
+
+  expect "{explain(vision_job(), machines).shortened(2)}" == """
+    Candidates removed by each demand, out of 100000:
+      100000  asker's condition: memory_gb >= 64
+           1  candidate's condition: hours <= 1
+      and 99999 more
+    Dropping any one demand would gain no partner.
+    """
+}
