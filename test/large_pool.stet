@@ -30,6 +30,11 @@ fn main() {
   confirm("findings", explanation.findings.size, pool_size + 1)
   confirm("suggestions", suggestions.size, pool_size / 2)
 
+  short = explanation.shortened(pool_size / 2).shortened(2)
+  confirm("findings that are kept", short.findings.size, 2)
+  confirm("findings that are left out", short.left_out, pool_size - 1)
+  confirm("suggestions after shortening", short.suggestions().size, pool_size / 2)
+
   drop_demand(suggestions[0].demand, edit job, edit machines)
   confirm("partners after the first suggestion", partners(job, machines).size, 1)
 

@@ -222,6 +222,33 @@ test "the findings, the suggestions and their orders are the model's" (drawn: Wo
     == expected.filter(finding => finding.gain > 0).sorted_by(finding => -finding.gain)
 }
 
+// Leaves out the finding that removed the fewest, the later one in a tie, until the rest fit.
+fn model_shortened(take findings: List<Finding>, limit: Int) -> List<Finding> {
+  while findings.size > limit {
+    fewest = findings.map(finding => finding.removed).min()
+    last = findings.find_last_where(finding => finding.removed == fewest) else panic("it has some")
+    _ = findings.remove(last)
+  }
+
+  findings
+}
+
+test "shortening keeps the model's findings, and loses no suggestion" (drawn: World, again: u8) {
+  (asker, sides) = drawn.parties(has_uses: each(true, false))
+  all = model_findings(asker, sides)
+  suggestions = all.filter(finding => finding.gain > 0).sorted_by(finding => -finding.gain)
+  full = explain(asker.party(), sides.map(side => side.party()))
+  for first in 0..=all.size + 1 {
+    var expected = copy all, short = copy full
+    for limit in [first, Int(again) % (all.size + 2)] {
+      expected = model_shortened(expected, limit)
+      short = short.shortened(limit)
+      expect short.findings == expected and short.left_out == all.size - expected.size
+      expect short.candidate_count == sides.size and short.suggestions() == suggestions
+    }
+  }
+}
+
 test "dropping a demand gains what was reported, and loses nobody" (drawn: World) {
   (asker, sides) = drawn.parties(has_uses: each(true, false))
   candidates = sides.map(side => side.party())
