@@ -5,7 +5,7 @@ import ./matchmaker { Condition, Number, Operand, ToOperand, all_of, any_of, my,
 import ./matchmaker { Stock, could_be_partners }
 import ./matchmaker { ListKind, NumberKind, SingleKind }
 import ./matchmaker {
-  are_partners, blocks_alone, compares, gained_without, is_use, preferred_weight,
+  are_partners, blocks_alone, compares, gained_without, is_use, preferred_weight, removed_by,
 }
 import ./matchmaker { drop_demand, explain, is_match, partners, only_demands_keep_a_pair_apart }
 
@@ -214,6 +214,40 @@ pub fn helpful_demand_is_suggested(asker: Party, candidates: [Party], demand: De
 
   if gain_from_dropping(demand, asker, candidates) == 0 { return true }
   explain(asker, candidates).suggestions().any(suggestion => suggestion.demand == demand)
+}
+
+// Shortening never hides a way to gain a partner, and never makes one up.
+pub fn shortening_keeps_the_suggestions(
+  asker: Party,
+  candidates: [Party],
+  first: Size,
+  second: Size,
+) -> Bool {
+  claim succeeds and result
+
+  full = explain(asker, candidates)
+  once = full.shortened(first)
+  once.suggestions() == full.suggestions()
+    and once.shortened(second).suggestions() == full.suggestions()
+}
+
+// Nobody is given a wrong count by a shortened explanation, and no finding goes uncounted.
+pub fn shortening_keeps_the_counts(
+  asker: Party,
+  candidates: [Party],
+  first: Size,
+  second: Size,
+) -> ProofOnly<Bool> {
+  claim succeeds and result
+
+  full = explain(asker, candidates)
+  short = full.shortened(first).shortened(second)
+  proof_only(
+    short.findings.size + short.left_out == full.findings.size and every finding in short.findings {
+      finding.removed == removed_by(finding.demand, asker, candidates)
+        and finding.gain == gained_without(finding.demand, asker, candidates)
+    }
+  )
 }
 
 // Nobody loses a partner by following a suggestion, or finds that either side's score has moved.
