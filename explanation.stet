@@ -121,10 +121,7 @@ pub fn Explanation.shortened(self, limit: Int) -> Explanation fails NegativeLimi
   left_out_with_gain = with_gain(ranked[cut..]) + @left_out_with_gain
 
   prove if is_in_order { identical(ranked, @findings) }
-  prove ranked == ranked[..cut] + ranked[cut..]
-  proof filter_join(ranked[..cut], ranked[cut..], finding => finding.gain > 0)
   proof filter_all(with_gain(ranked[cut..]), finding => finding.gain > 0)
-  proof filter_join(with_gain(ranked[cut..]), @left_out_with_gain, finding => finding.gain > 0)
   prove identical(
     with_gain(findings) + with_gain(left_out_with_gain),
     with_gain(ranked) + with_gain(@left_out_with_gain),
