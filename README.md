@@ -76,7 +76,8 @@ A missing attribute satisfies no comparison, not even `differs_from`, and nor do
 | `find(asker, candidates)` | The partners, or an explanation if there are none. |
 | `partners(asker, candidates)` | A `Match` for each partner, with its `index` among the candidates, its `score` and `their_score` for the asker. The highest score is first. Ties go to the higher `their_score`, and then to the earlier candidate. |
 | `explain(asker, candidates)` | An `Explanation`, even if there are partners. Each of its `findings` has a `demand`, how many candidates it `removed`, and the `gain` from dropping it. Those that removed the most are first. |
-| `explanation.suggestions()` | The findings that have a gain, largest first. Ties keep the order of the findings. |
+| `explanation.suggestions()` | The findings that have a gain, largest first, including any that shortening left out. Ties keep the order of the findings. |
+| `explanation.shortened(limit)` | An `Explanation` with at most that many findings. See below. |
 | `drop_demand(demand, edit asker, edit candidates)` | Drops a condition from the side that makes it, or has the other side tolerate a mark. A candidate only changes if that makes it a new partner. |
 | `is_match(a, b)`, `unmet_demands(asker, candidate)` | Whether one pair matches, and what keeps it apart. |
 
@@ -89,6 +90,46 @@ Dropping the asker's condition or a candidate's mark changes the asker, whatever
 An asker that's among its own candidates is treated like any other, so it can be its own partner.
 
 Each call looks at every candidate. For a million that each had a condition of their own, matching took about 0.3 s and explaining about 1.4 s. A list in a condition is searched afresh for each candidate.
+
+### Shortening an explanation
+`shortened(limit)` keeps that many findings, or all of them if there are fewer. It keeps those that removed the most, and a tie at the cut goes to the earlier one. This is demo/status.stet:
+
+```stet
+import local/matchmaker { Party, explain, their }
+
+fn machine(name: Str, memory_gb: Int, team: Str) -> Party {
+  var party = Party(name)
+  party.set("memory_gb", memory_gb)
+  party.need(their("team").equals(team))
+  party
+}
+
+fn main() {
+  var job = Party("training")
+  job.set("team", "vision")
+  job.need(their("memory_gb").at_least(64))
+
+  machines = [
+    machine("oak", 128, "speech"),
+    machine("elm", 32, "search"),
+    machine("fir", 32, "ads"),
+  ]
+  Console.print("{explain(job, machines).shortened(1)}")
+}
+```
+```text
+Candidates removed by each demand, out of 3:
+  2  asker's condition: memory_gb >= 64
+  and 3 more
+Partners gained by dropping one demand:
+  1  candidate's condition: team == "speech"
+```
+
+The result is an `Explanation` like any other, so it can be shortened again, and the one that you started from doesn't change. Its `left_out` says how many findings have been left out in all, and is 0 if it was never shortened. A negative limit fails with `NegativeLimit`.
+
+The limit doesn't cut the suggestions. A demand that would gain a partner is still suggested and printed when its finding is left out, as oak's is above, and `left_out_with_gain` holds those findings. So if many demands would each gain a partner, the printed text is still long. To show only the best few, use `suggestions().first_items(n)`.
+
+Shortening goes through all the findings, and took about 0.15 s for a million.
 
 ### Placing a queue
 Matching reserves nothing. `place` does, and every later call sees what's left. This is demo/queue.stet:
@@ -165,8 +206,10 @@ Each request is matched against every offer. Placing 100,000 requests on one off
 - Two Ints compare as Ints do, and two floats as floats do. An Int between -2^53 and 2^53 compares with a float by its exact value, and makes the same demand as that float, as in `at_least(64)` and `at_least(64.0)`.
 - No change to either side's preferences makes or breaks a match.
 - `partners` lists every partner once and nobody else, with the right scores and in the order given above. `find` gives that list unless it's empty, and then gives the explanation.
-- An explanation lists each of the asker's conditions and every other demand that removed anyone, once each, and nothing else. Its counts are exact. Those that removed the most are first, and ties are in the order that NOTES.md gives.
+- An explanation from `explain` lists each of the asker's conditions and every other demand that removed anyone, once each, and nothing else. Its counts are exact. Those that removed the most are first, and ties are in the order that NOTES.md gives. Its `left_out` is 0.
 - Dropping a suggested demand and matching again gains exactly the number of partners reported, however full the offers are. Every demand that would gain some is suggested once, largest gain first, and ties keep the order of the findings.
+- `shortened` fails exactly when the limit is negative. Otherwise it keeps as many findings as the limit allows, each with the counts that it had, and none that it leaves out removed more than one that it keeps. The findings that are kept and the number left out add up to what they did before, and the number of candidates is the same.
+- Unless you've rearranged the findings, shortening keeps the first ones in their order, and the suggestions stay exactly the same, however often you shorten.
 - `drop_demand` only removes that condition, keeping the order of the rest, or adds that toleration. So it loses no partner and moves no score. A use has a gain of 0, and dropping it changes nothing.
 - Dropping a candidate's condition or the asker's mark changes each candidate that it alone kept from the asker, and doesn't change the asker. Whatever is dropped, a candidate that isn't gained is left exactly as it was.
 - No party ever holds more than its stock. What its names took and what's left always add up to the stock.
@@ -183,12 +226,13 @@ The proofs are about calls that return, and say nothing about how long one takes
 - That other lists, and arrays, keep their items. They go through the same code as the lists above.
 - An Int beyond 2^53 against a float, which is compared with exact arithmetic around each power of two, and at drawn points between them.
 - That a value of the wrong kind doesn't compile, which is tried for each comparison with each type.
-- Which `AmountError` a refused amount gives.
+- Which `AmountError` a refused amount gives, and which limit a `NegativeLimit` names.
+- How shortening breaks a tie among findings that you've rearranged.
 - That a queue of 100,000 is placed on one offer, placed again and released within 5 s.
 - How everything is printed, including the counts in a printed explanation, and that no name or text can hide a character, forge a line or make two demands print the same.
-- That a pool of 200,000 can be matched and explained, that a long condition isn't copied for each candidate, and that one nested 20,000 deep is about as quick as a flat one.
+- That a pool of 200,000 can be matched and explained, and its explanation shortened, that a long condition isn't copied for each candidate, and that one nested 20,000 deep is about as quick as a flat one.
 
-Every operator is also compared with a plain model on every two of 131 small values, and so are matching and explaining, on generated parties. Placing, releasing and restating a stock are compared with another, on generated steps.
+Every operator is also compared with a plain model on every two of 131 small values, and so are matching, explaining and shortening, on generated parties. Placing, releasing and restating a stock are compared with another, on generated steps.
 
 ## What's checked at run time
 Conditions and lists are handled by recursion, so one that's nested deeply enough runs out of stack, which panics. In a native program, a condition 300,000 deep worked, and printing one 500,000 deep didn't. The counters in an explanation are checked for overflow, and so is the arithmetic on a stock.
