@@ -202,34 +202,35 @@ Each request is matched against every offer. Placing 100,000 requests on one off
 
 ## What's proved
 - Two parties match exactly when each meets all of the other's conditions, tolerates all of its marks and has room for all that it uses, whichever asks.
-- Each comparison means what the table above says, for values of every kind. It's never satisfied if an attribute that it names is missing, on either side, and it never holds along with its opposite.
+- Each comparison means what its row under "Describing a party" says, for values of every kind. Apart from `is_absent`, none holds if an attribute that it names is missing, on either side. Opposites, such as `below` and `at_least`, never both hold.
 - Two Ints compare as Ints do, and two floats as floats do. An Int between -2^53 and 2^53 compares with a float by its exact value, and makes the same demand as that float, as in `at_least(64)` and `at_least(64.0)`.
 - No change to either side's preferences makes or breaks a match.
-- `partners` lists every partner once and nobody else, with the right scores and in the order given above. `find` gives that list unless it's empty, and then gives the explanation.
+- `partners` lists every partner once and nobody else, with the right scores and in the order given under "Asking". `find` gives that list unless it's empty, and then gives the explanation.
 - An explanation from `explain` lists each of the asker's conditions and every other demand that removed anyone, once each, and nothing else. Its counts are exact. Those that removed the most are first, and ties are in the order that NOTES.md gives. Its `left_out` is 0.
 - Dropping a suggested demand and matching again gains exactly the number of partners reported, however full the offers are. Every demand that would gain some is suggested once, largest gain first, and ties keep the order of the findings.
-- `shortened` fails exactly when the limit is negative. Otherwise it keeps as many findings as the limit allows, each with the counts that it had, and none that it leaves out removed more than one that it keeps. The findings that are kept and the number left out add up to what they did before, and the number of candidates is the same.
+- `shortened` fails exactly when the limit is negative. Otherwise it keeps as many findings as the limit allows, each with the counts that it had. They're the ones that removed the most. The findings that are kept and the number left out add up to what they did before, and the number of candidates is the same.
 - Unless you've rearranged the findings, shortening keeps the first ones in their order, and the suggestions stay exactly the same, however often you shorten.
-- `drop_demand` only removes that condition, keeping the order of the rest, or adds that toleration. So it loses no partner and moves no score. A use has a gain of 0, and dropping it changes nothing.
+- `drop_demand` only removes the dropped condition, keeping the order of the rest, or adds a toleration of the dropped mark. So the asker loses no partner, and no score moves. A use has a gain of 0, and dropping it changes nothing.
 - Dropping a candidate's condition or the asker's mark changes each candidate that it alone kept from the asker, and doesn't change the asker. Whatever is dropped, a candidate that isn't gained is left exactly as it was.
 - No party ever holds more than its stock. What its names took and what's left always add up to the stock.
-- `place` gives each request the placement in the table above, given the offers as the requests before it left them. A placed request's offer takes its name and its uses, and nothing else changes.
+- `place` gives each request the placement in the table under "Placing a queue", given the offers as the requests before it left them. A placed request's offer takes its name and its uses, and nothing else changes.
 - Once a whole queue is placed, nothing that was held has moved. Each request that was placed is on a partner, and no other of the offers holds its name. None that's waiting or unmatched has a partner among them.
 - `release` counts the offers that held the name, gives each back exactly what that name took, and changes nothing else.
 - `set_stock` and `use` fail exactly when the amount is negative or the stock would be below what's held, and then change nothing. Otherwise they record that amount, and change nothing else.
 - `set`, `need`, `prefer`, `mark` and `tolerate` record what they're given, and change nothing else. A weight that's left out is 1. `their`, `my`, `any_of` and `all_of` make the conditions that they're named for.
-- A number, text or Bool is compared just as it was given, as an attribute or in any comparison that takes it. So is a list of text or of `Value`s.
+- A number, text or Bool is compared just as it was given, as an attribute or in any comparison that takes it. So is a `List` of text or of `Value`s.
 
 The proofs are about calls that return, and say nothing about how long one takes.
 
 ## What's only tested
-- That other lists, and arrays, keep their items. They go through the same code as the lists above.
+- That other lists keep their items. That includes a list of numbers, and one that's written out in the call, as in `is_one_of(["speech", "search"])`, which is an array. They go through the same code as the lists above.
 - An Int beyond 2^53 against a float, which is compared with exact arithmetic around each power of two, and at drawn points between them.
 - That a value of the wrong kind doesn't compile, which is tried for each comparison with each type.
 - Which `AmountError` a refused amount gives, and which limit a `NegativeLimit` names.
 - How shortening breaks a tie among findings that you've rearranged.
 - That a queue of 100,000 is placed on one offer, placed again and released within 5 s.
-- How everything is printed, including the counts in a printed explanation, and that no name or text can hide a character, forge a line or make two demands print the same.
+- How everything is printed, including the counts and suggestions in a printed explanation.
+- That no name or text in a printed demand can hide a character, forge a line or make two demands print the same. A few blank symbols still get through, and a printed stock can hide characters in names, as REVIEWS.md shows.
 - That a pool of 200,000 can be matched and explained, and its explanation shortened, that a long condition isn't copied for each candidate, and that one nested 20,000 deep is about as quick as a flat one.
 
 Every operator is also compared with a plain model on every two of 131 small values, and so are matching, explaining and shortening, on generated parties. Placing, releasing and restating a stock are compared with another, on generated steps.
