@@ -164,3 +164,9 @@ test "a name that was placed on two offers is found on the first, and released f
   expect release("X", edit offers) == 0
   expect release("x", edit offers) == 2 and offers == oak_and_elm()
 }
+
+test "a job isn't told that it's placed where less was set aside for it" {
+  var offers = [stocked("oak", 64)]
+  _ = place([using("train", 8)], edit offers)
+  expect place([using("train", each(512, 500))], edit offers)[0] is not :already_placed(_)
+}
