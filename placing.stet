@@ -13,6 +13,9 @@ pub fn place(queue: [Party], edit offers: [Party]) -> List<Placement> {
   claim result.size == queue.size and have_only_filled(offers, old offers)
   claim every turn, request in queue { is_settled(result[turn], request, old offers, offers) }
 
+  // Nobody is told to start a request on an offer that hasn't set aside just what it uses.
+  claim every turn, request in queue { is_safe_to_start(result[turn], request, offers) }
+
   var placements = List<Placement>()
   spec var so_far = History { states: [offers] }
   for turn, request in queue {
@@ -166,6 +169,21 @@ pub spec fn is_settled(
         index == found.index or not offer.stock.holds(request.name)
       }
     :waiting | :unmatched => every offer in after { not are_partners(request, offer) }
+  }
+}
+
+pub spec fn is_safe_to_start(placement: Placement, request: Party, offers: [Party]) -> Bool {
+  match placement {
+    :already_placed(index) | :placed(Match { index, .. }) =>
+      index < offers.size and holds_exactly(offers[index], request)
+    else => true
+  }
+}
+
+// Whether the offer holds just what the request uses, under the request's name.
+pub spec fn holds_exactly(offer: Party, request: Party) -> Bool {
+  offer.stock.taken_by(request.name) is some(taken) and every resource: Text {
+    amount_of(taken, resource) == amount_of(request.usage, resource)
   }
 }
 
