@@ -19,6 +19,7 @@
 13. When I release a name, each offer that held it gets back exactly what was taken, and nothing else changes.
 14. When I shorten an explanation, a finding that's kept has exactly the counts that it had.
 15. However often I shorten an explanation, the findings that are kept and the number left out add up to those of the full one.
+16. If I'm told that a request is placed or already placed, that offer holds exactly its uses under its name.
 
 ## Other rules
 - A candidate counts under every demand that it fails, so the counts can add up to more than the number of candidates.
@@ -45,6 +46,6 @@
 - An amount is from 0 to 2^63 − 1, is 0 until it's stated, and is replaced if it's stated again. A negative one, or a stock below what's held, is a failure that the caller can catch, and changes nothing.
 - Conditions and preferences don't see resources.
 - A use that finds no room is one demand for each resource and side. Its gain is 0, dropping it changes nothing, and a candidate that it removes counts toward no other gain. A use that removed nobody isn't listed.
-- Each request in a queue is, in turn, already placed, placed with its first partner, waiting or unmatched. One that isn't placed takes nothing, and holds up nobody.
+- Each request in a queue is, in turn, already placed, told that its name is in use, placed with its first partner, waiting or unmatched. One that isn't placed takes nothing, and holds up nobody.
 - A request needs room for what an offer uses, but placing takes nothing from the request's stock. Whatever the request itself holds still counts when telling waiting from unmatched.
 - The names that an offer holds are listed in no promised order.

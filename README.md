@@ -148,6 +148,7 @@ fn run_queue(queue: [Party], edit machines: [Party]) {
     outcome = match placement {
       :placed(found) => "placed on {machines[found.index].name}"
       :already_placed(index) => "already on {machines[index].name}"
+      :name_in_use(index) => "refused, since its name is in use on {machines[index].name}"
       :waiting => "waiting"
       :unmatched => "unmatched"
     }
@@ -184,12 +185,15 @@ oak has 32 GB left
 
 | Placement | When |
 |-|-|
-| `:already_placed(index)` | An offer holds the request's name, and `index` is the first that does. Nothing more is taken, so the same queue can be passed again. |
+| `:already_placed(index)` | An offer holds the request's name, `index` is the first that does, and the name took exactly what the request uses there, of every resource. An amount that's never stated counts as 0, and the order of stating doesn't matter. Nothing more is taken, so the same queue can be passed again. |
+| `:name_in_use(index)` | An offer holds the request's name, and `index` is the first that does, but the name took other amounts there. The request isn't placed, even if another offer has room. |
 | `:placed(found)` | It has a partner, given what's left at that moment, and `found` is the first `Match`. That offer now holds the request's name and all that it uses, even if that's nothing. |
 | `:waiting` | It would have a partner if the offers held nothing. |
 | `:unmatched` | It would have none even then. |
 
 A request that isn't placed takes nothing, and doesn't hold up those behind it. Nothing is ever moved or evicted. Only the offers come to hold anything: a request needs room for what an offer uses, but its own stock isn't drawn on. Matching ignores names, so a placed request's own holding counts against it like any other.
+
+**Give different requests different names, and release a job before you place it with other uses.** Conditions and marks play no part in whether a request is already placed, since a running job stays put when its machine's rules change. So another job with the same name and the same uses can't be told from the first, and is told that it's already placed.
 
 | Call | What it gives |
 |-|-|
@@ -215,6 +219,7 @@ Each request is matched against every offer. Placing 100,000 requests on one off
 - No party ever holds more than its stock. What its names took and what's left always add up to the stock.
 - `place` gives each request the placement in the table under "Placing a queue", given the offers as the requests before it left them. A placed request's offer takes its name and its uses, and nothing else changes.
 - Once a whole queue is placed, nothing that was held has moved. Each request that was placed is on a partner, and no other of the offers holds its name. None that's waiting or unmatched has a partner among them.
+- If a request is told that it's placed or already placed, that offer holds exactly its uses under its name, and still does at the end of the queue.
 - `release` counts the offers that held the name, gives each back exactly what that name took, and changes nothing else.
 - `set_stock` and `use` fail exactly when the amount is negative or the stock would be below what's held, and then change nothing. Otherwise they record that amount, and change nothing else.
 - `set`, `need`, `prefer`, `mark` and `tolerate` record what they're given, and change nothing else. A weight that's left out is 1. `their`, `my`, `any_of` and `all_of` make the conditions that they're named for.

@@ -1,9 +1,10 @@
 // Places requests on offers, which hold what they use until they're released.
 part of matchmaker
 
-// What became of one request. `already_placed` has the position of the first offer that holds its
-// name. One that's `waiting` would have a partner if the offers held nothing.
-pub type Placement = already_placed(Size) | placed(Match) | waiting | unmatched
+// What became of one request. `already_placed` and `name_in_use` have the position of the first
+// offer that holds its name, and differ in whether that name took exactly what it uses. One that's
+// `waiting` would have a partner if the offers held nothing.
+pub type Placement = already_placed(Size) | name_in_use(Size) | placed(Match) | waiting | unmatched
 
 // Gives each request in turn to its best partner among the offers, given what they have left.
 pub fn place(queue: [Party], edit offers: [Party]) -> List<Placement> {
@@ -36,7 +37,8 @@ fn place_request(request: Party, edit offers: [Party]) -> Placement {
   claim is_turn(request, result, old offers, offers)
 
   if offers.find_where(offer => offer.stock.holds(request.name)) is some(index) {
-    return :already_placed(index)
+    is_same = offers[index].stock.holds_exactly(request.name, request.usage)
+    return if is_same { :already_placed(index) } else { :name_in_use(index) }
   }
 
   matches = partners(request, offers)
@@ -117,13 +119,20 @@ pub spec fn is_right_placement(placement: Placement, request: Party, offers: [Pa
   has_no_partner = every offer in offers { not are_partners(request, offer) }
   could_have_one = any offer in offers { could_be_partners(request, offer) }
   match placement {
-    :already_placed(index) => index < offers.size
-      and offers[index].stock.holds(request.name)
-      and every earlier in 0..index { not offers[earlier].stock.holds(request.name) }
+    :already_placed(index) =>
+      is_first_holder(index, request.name, offers) and has_set_aside(offers[index], request)
+    :name_in_use(index) =>
+      is_first_holder(index, request.name, offers) and not has_set_aside(offers[index], request)
     :placed(found) => is_new and is_first_partner(found, request, offers)
     :waiting => is_new and has_no_partner and could_have_one
     :unmatched => is_new and has_no_partner and not could_have_one
   }
+}
+
+pub spec fn is_first_holder(index: Size, name: Str, offers: [Party]) -> Bool {
+  index < offers.size
+    and offers[index].stock.holds(name)
+    and every earlier in 0..index { not offers[earlier].stock.holds(name) }
 }
 
 pub spec fn is_first_partner(found: Match, request: Party, offers: [Party]) -> Bool {
@@ -159,7 +168,8 @@ pub spec fn is_settled(
   after: [Party],
 ) -> Bool {
   match placement {
-    :already_placed(index) => index < after.size and after[index].stock.holds(request.name)
+    :already_placed(index) => index < after.size and has_set_aside(after[index], request)
+    :name_in_use(index) => index < after.size and after[index].stock.holds(request.name)
     :placed(found) => found.index < before.size
       and found.index < after.size
       and are_partners(request, before[found.index])
@@ -175,13 +185,13 @@ pub spec fn is_settled(
 pub spec fn is_safe_to_start(placement: Placement, request: Party, offers: [Party]) -> Bool {
   match placement {
     :already_placed(index) | :placed(Match { index, .. }) =>
-      index < offers.size and holds_exactly(offers[index], request)
+      index < offers.size and has_set_aside(offers[index], request)
     else => true
   }
 }
 
 // Whether the offer holds just what the request uses, under the request's name.
-pub spec fn holds_exactly(offer: Party, request: Party) -> Bool {
+pub spec fn has_set_aside(offer: Party, request: Party) -> Bool {
   offer.stock.taken_by(request.name) is some(taken) and every resource: Text {
     amount_of(taken, resource) == amount_of(request.usage, resource)
   }

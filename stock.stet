@@ -49,6 +49,13 @@ pub fn Stock.held_names(self) -> List<Text> {
 // Returns what the name took, or none if it isn't held.
 pub fn Stock.taken_by(self, name: Str) -> read Amounts? { @holdings.get(name) }
 
+// Whether the name is held, and took just these amounts. One that isn't listed counts as 0.
+internal fn Stock.holds_exactly(self, name: Str, usage: Amounts) -> Bool {
+  taken = @holdings.get(name) else return false
+  usage.all((resource, amount) => amount == (taken.get(resource) else 0))
+    and taken.all((resource, amount) => amount == 0 or usage.has(resource))
+}
+
 internal fn Stock.has_room_for(self, usage: Amounts) -> Bool {
   usage.all((resource, amount) => amount <= @left(resource))
 }

@@ -12,6 +12,7 @@ fn run_queue(queue: [Party], edit machines: [Party]) {
     outcome = match placement {
       :placed(found) => "placed on {machines[found.index].name}"
       :already_placed(index) => "already on {machines[index].name}"
+      :name_in_use(index) => "refused, since its name is in use on {machines[index].name}"
       :waiting => "waiting"
       :unmatched => "unmatched"
     }

@@ -148,8 +148,8 @@ test "a release gives back what was taken, and lets a waiting job in" {
 
 test "a name is held once, and is released wherever its offer now is" {
   var offers = oak_and_elm()
-  expect place([using("x", 32), using("x", 16), using("y", 96)], edit offers)
-    == [placed_on(0), :already_placed(0), placed_on(0)]
+  expect place([using("x", 32), using("x", 16), using("x", 32), using("y", 96)], edit offers)
+    == [placed_on(0), :name_in_use(0), :already_placed(0), placed_on(0)]
   expect memory_left(offers) == [0, 64]
 
   offers.reverse()
@@ -160,7 +160,8 @@ test "a name that was placed on two offers is found on the first, and released f
   var offers = oak_and_elm()
   _ = place([using("x", 16)], edit offers[1..])
   _ = place([using("x", 100)], edit offers[..1])
-  expect place([using("x", 1_000)], edit offers) == [Placement.already_placed(0)]
+  expect place([using("x", 1_000), using("x", 100)], edit offers)
+    == [Placement.name_in_use(0), :already_placed(0)]
   expect release("X", edit offers) == 0
   expect release("x", edit offers) == 2 and offers == oak_and_elm()
 }
@@ -168,5 +169,62 @@ test "a name that was placed on two offers is found on the first, and released f
 test "a job isn't told that it's placed where less was set aside for it" {
   var offers = [stocked("oak", 64)]
   _ = place([using("train", 8)], edit offers)
-  expect place([using("train", each(512, 500))], edit offers)[0] is not :already_placed(_)
+  expect place([using("train", each(512, 500))], edit offers) == [Placement.name_in_use(0)]
+}
+
+fn small_oak_and_large_elm() -> List<Party> {
+  var oak = stocked("oak", 64)
+  oak.set_stock("gpus", 2)
+  [oak, stocked("elm", 1_024)]
+}
+
+test "a job whose name is in use takes nothing and holds up nobody, until the name is released" {
+  var offers = small_oak_and_large_elm()
+  queue = [8, 512, 4, 8].map(amount => using("train", amount)) + [using("index", 56)]
+  expect place(queue, edit offers)
+    == [placed_on(0), :name_in_use(0), :name_in_use(0), :already_placed(0), placed_on(0)]
+  expect memory_left(offers) == [0, 1_024] and offers[1].stock.held_names().is_empty()
+
+  _ = release("train", edit offers)
+  expect place([queue[1]], edit offers) == [placed_on(1)]
+}
+
+fn stating(name: Str, usage: [(Str, Int)]) -> Party {
+  var party = Party(name)
+  for (resource, amount) in usage { party.use(resource, amount) }
+  party
+}
+
+test "only the amounts decide whether a job is already placed, however they're stated" {
+  var offers = small_oak_and_large_elm()
+  first = [stating("a", [("memory_gb", 8), ("gpus", 1)]), using("b", 8)]
+  expect place(first, edit offers) == [placed_on(0), placed_on(0)]
+  offers[0].mark("draining")
+
+  same = [
+    stating("a", [("gpus", 1), ("memory_gb", 8), ("disks", 0)]),
+    stating("b", [("memory_gb", 8), ("gpus", 0)]),
+  ]
+  expect place(same, edit offers) == [Placement.already_placed(0), :already_placed(0)]
+
+  different = [using("a", 8), stating("b", [("memory_gb", 8), ("gpus", 1)])]
+  expect place(different, edit offers) == [Placement.name_in_use(0), :name_in_use(0)]
+  expect memory_left(offers) == [48, 1_024] and offers[0].stock.left("gpus") == 1
+}
+
+test "a job that took 0 of something is already placed if it no longer states that" {
+  var offers = small_oak_and_large_elm()
+  expect place([stating("a", [("disks", 0)]), Party("a")], edit offers)
+    == [placed_on(0), :already_placed(0)]
+}
+
+test "if several offers hold a name, the first decides" {
+  var offers = small_oak_and_large_elm()
+  queue = [using("x", 8), using("x", 16)]
+  _ = place(queue[..1], edit offers[..1])
+  _ = place(queue[1..], edit offers[1..])
+  expect place(queue, edit offers) == [Placement.already_placed(0), :name_in_use(0)]
+
+  offers.reverse()
+  expect place(queue, edit offers) == [Placement.name_in_use(0), :already_placed(0)]
 }

@@ -9,7 +9,16 @@ type Need = Int where 0 <= it <= 3
 type Total = Int where 0 <= it <= 5
 type Slot = Int where 0 <= it <= 2
 
-type Job { name: Name, cores: Need, disks: Need, is_trusted: Bool, favorite: Slot? }
+type Job {
+  name: Name,
+  cores: Need,
+  disks: Need,
+  is_trusted: Bool,
+  favorite: Slot?,
+  states_zeros: Bool,
+  states_disks_first: Bool,
+}
+
 type Machine { cores: Total, disks: Total, is_guarded: Bool, likes_trust: Bool }
 type Step = run(List<Job>) | finish(Name) | restock(Slot, Resource, Total)
 type Held { slot: Size, job: Job }
@@ -47,7 +56,8 @@ fn Model.matches(self, job: Job) -> List<Match> {
 
 fn Model.place(edit self, job: Job) -> Placement {
   if @held.first_where(held => held.job.name == job.name) is some(held) {
-    return :already_placed(held.slot)
+    is_same = Resource.all.all(resource => job.used(resource) == held.job.used(resource))
+    return if is_same { :already_placed(held.slot) } else { :name_in_use(held.slot) }
   }
 
   matches = @matches(job)
@@ -62,7 +72,11 @@ fn Model.place(edit self, job: Job) -> Placement {
 fn Job.party(self) -> Party {
   var party = Party(@name.name)
   party.set("is_trusted", @is_trusted)
-  for resource in Resource.all { party.use(resource.name, @used(resource)) }
+  resources: List<Resource> = if @states_disks_first { [:disks, :cores] } else { [:cores, :disks] }
+  for resource in resources {
+    if @states_zeros or @used(resource) > 0 { party.use(resource.name, @used(resource)) }
+  }
+
   if @favorite is some(slot) { party.prefer(their("slot").equals(Int(slot))) }
   party
 }
