@@ -20,6 +20,7 @@
 14. When I shorten an explanation, a finding that's kept has exactly the counts that it had.
 15. However often I shorten an explanation, the findings that are kept and the number left out add up to those of the full one.
 16. If I'm told that a request is placed or already placed, that offer holds exactly its uses under its name.
+17. A condition that I grow part by part matches the same partners as the single group.
 
 ## Other rules
 - A candidate counts under every demand that it fails, so the counts can add up to more than the number of candidates.
@@ -28,7 +29,7 @@
 - Dropping the asker's condition or a candidate's mark changes the asker, whatever the gain.
 - The asker's preferences set the order, and the candidates' break ties.
 - An asker that's among its own candidates is treated like any other. So it can be its own partner, and then `find` gives no explanation.
-- Nesting has no limit.
+- Nesting has no limit, other than the stack.
 - A condition on a value of the wrong kind doesn't compile. `below`, `at_most`, `above` and `at_least` refuse text, a Bool or a list. `equals`, `differs_from`, `includes` and `excludes` refuse a list. `is_one_of` and `is_none_of` refuse a single number, text or Bool. Arrays and slices count as lists.
 - Every comparison takes `my(…)`, a `Value` or an `Operand`, whose kind is only known at run time. If that kind is wrong, the condition isn't met.
 - Names of attributes, marks, resources and requests, and text values, are compared exactly, including case. No toleration is a wildcard.
@@ -37,7 +38,9 @@
 - Two lists are neither equal nor different, even as items of another list. A single value is never taken for a list of one.
 - One item of another kind is enough to fail `is_none_of` or `excludes`, so 64 isn't none of `[32, "64"]`. An empty list passes both, against any value that's present.
 - A condition that a party states twice counts once, but a preference that's stated twice adds its weight twice.
-- Conditions are the same demand only if they're written the same way. One that uses `my` is the same demand for every candidate that makes it, whatever their own values are.
+- `any_of` takes in the parts of any `any_of` that it's given, in their order, and `all_of` does the same with an `all_of`. So a condition that's grown part by part prints like the single group, and is the same demand.
+- The exception is a group that doesn't come first and already has 20,000 parts, or has 1,000 and ends with a group of its own kind. It stays nested, since moving it each time would be slow. So a condition that's grown in front past 20,000 parts matches like the single group, but prints as groups within groups and is another demand.
+- Apart from that merging of groups, conditions are the same demand only if they're written the same way. One that uses `my` is the same demand for every candidate that makes it, whatever their own values are.
 - Findings that removed equally many keep the order in which they came up: the asker's conditions, and then the rest by candidate. For one candidate, that's its conditions, the asker's marks, its own marks, the asker's uses and then its own uses, each in the order they were first stated.
 - Suggestions with equal gains keep the order of the findings, so the one that removed more comes first.
 - Shortening keeps the findings that removed the most, and a tie at the cut goes to the earlier one. If a caller has put the findings in another order, it first puts those that removed the most back in front.

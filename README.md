@@ -68,6 +68,8 @@ A value of another kind doesn't compile, as in `at_least("2.1")` or `includes(["
 
 `any_of([…])` and `all_of([…])` combine conditions into one. Give separate needs to separate calls of `need`, so that they're explained separately.
 
+A group takes in the parts of a group of its own kind. So you can grow one at either end, as in `allowed = any_of([allowed, next])`, and it prints like the single group and is the same demand. Past 20,000 parts, those that are added in front go into further groups around it, which match just the same. Adding 20,000 parts took about 3 ms at the end, and 0.3 s in front. Adding 300,000 in front took 0.5 s.
+
 A missing attribute satisfies no comparison, not even `differs_from`, and nor does a value of the wrong kind, such as `"64"` for `64`. A list isn't an item, so to need several items, write an `includes` for each. To let one be missing, write `any_of([their("zone").is_absent(), their("zone").differs_from("east")])`.
 
 ### Asking
@@ -222,7 +224,8 @@ Each request is matched against every offer. Placing 100,000 requests on one off
 - If a request is told that it's placed or already placed, that offer holds exactly its uses under its name, and still does at the end of the queue.
 - `release` counts the offers that held the name, gives each back exactly what that name took, and changes nothing else.
 - `set_stock` and `use` fail exactly when the amount is negative or the stock would be below what's held, and then change nothing. Otherwise they record that amount, and change nothing else.
-- `set`, `need`, `prefer`, `mark` and `tolerate` record what they're given, and change nothing else. A weight that's left out is 1. `their`, `my`, `any_of` and `all_of` make the conditions that they're named for.
+- `set`, `need`, `prefer`, `mark` and `tolerate` record what they're given, and change nothing else. A weight that's left out is 1. `their` and `my` make the conditions that they're named for.
+- `any_of` holds exactly when one of the conditions that it's given does, and `all_of` when all of them do. So a condition that's grown part by part matches the same partners as the single group. If none of them is a group of the same kind, they're kept just as they're given.
 - A number, text or Bool is compared just as it was given, as an attribute or in any comparison that takes it. So is a `List` of text or of `Value`s.
 
 The proofs are about calls that return, and say nothing about how long one takes.
@@ -236,9 +239,11 @@ The proofs are about calls that return, and say nothing about how long one takes
 - That a queue of 100,000 is placed on one offer, placed again and released within 5 s.
 - How everything is printed, including the counts and suggestions in a printed explanation.
 - That no name or text in a printed demand can hide a character, forge a line or make two demands print the same. A few blank symbols still get through, and a printed stock can hide characters in names, as REVIEWS.md shows.
-- That a pool of 200,000 can be matched and explained, and its explanation shortened, that a long condition isn't copied for each candidate, and that one nested 20,000 deep is about as quick as a flat one.
+- That a pool of 200,000 can be matched and explained, and its explanation shortened, that a long condition isn't copied for each candidate, and that one that's grown to 20,000 parts, or nested 20,000 deep, is about as quick to use as a flat one.
+- That a grown condition keeps its parts in order, and is the same demand as the single group.
+- That a condition that's grown to 20,000 or 50,000 parts can be needed, preferred, placed, explained, printed and dropped on Node.
 
 Every operator is also compared with a plain model on every two of 131 small values, and so are matching, explaining and shortening, on generated parties. Placing, releasing and restating a stock are compared with another, on generated steps.
 
 ## What's checked at run time
-Conditions and lists are handled by recursion, so one that's nested deeply enough runs out of stack, which panics. In a native program, a condition 300,000 deep worked, and printing one 500,000 deep didn't. The counters in an explanation are checked for overflow, and so is the arithmetic on a stock.
+Conditions and lists are handled by recursion, so one that's nested deeply enough runs out of stack, which panics. Growing a group by its own kind is safe, but alternating `any_of` with `all_of` nests it a level each time, and so does writing the cases `:any_of` and `:all_of` yourself. In a native program, a condition 300,000 deep worked, and one 400,000 deep didn't. On Node, one 2,000 deep worked, and one 3,000 deep didn't. The counters in an explanation are checked for overflow, and so is the arithmetic on a stock.

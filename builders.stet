@@ -9,11 +9,6 @@ pub fn their(name: Str) -> TheirAttribute { TheirAttribute { name } }
 // Stands for an attribute of the party that makes the condition, as it is when they're matched.
 pub fn my(name: Str) -> Operand { :my(name) }
 
-// Holds if at least one of the conditions does, so it never holds if there are none.
-pub fn any_of(take conditions: List<Condition>) -> Condition { :any_of(conditions) }
-
-pub fn all_of(take conditions: List<Condition>) -> Condition { :all_of(conditions) }
-
 pub fn TheirAttribute.is_present(self) -> Condition { :present(@name) }
 
 pub fn TheirAttribute.is_absent(self) -> Condition { :absent(@name) }

@@ -12,6 +12,7 @@ import ./stock as stocks { amount_of, has_released, has_taken }
 part values
 part conditions
 part builders
+part groups
 part parties
 part resources
 part ranking

@@ -1,7 +1,7 @@
 // The rules that are about more than one call. This file is only here for its proofs, and the
 // package's users can't import it.
 import ./matchmaker { Attributes, Comparison, Demand, Operator, Party, Preference, ToValue, Value }
-import ./matchmaker { Condition, Number, Operand, ToOperand, all_of, any_of, my, their }
+import ./matchmaker { Condition, Number, Operand, ToOperand, my, their }
 import ./matchmaker { Stock, could_be_partners }
 import ./matchmaker { ListKind, NumberKind, SingleKind }
 import ./matchmaker {
@@ -154,13 +154,9 @@ pub proof fn a_whole_float_is_its_int(whole: Int) {
   claim F64(whole).to_value() == whole.to_value()
 }
 
-// Each way of writing a condition makes the one that it's named for.
-pub proof fn conditions_are_as_written(
-  name: Text,
-  operator: Operator,
-  operand: Operand,
-  inner: List<Condition>,
-) {
+// Each way of writing a condition makes the one that it's named for. `any_of` and `all_of` have
+// claims of their own.
+pub proof fn conditions_are_as_written(name: Text, operator: Operator, operand: Operand) {
   claim Condition.compare(Comparison { attribute: name, operator, operand }) == match operator {
     :equals => their(name).equals(operand)
     :differs_from => their(name).differs_from(operand)
@@ -175,7 +171,6 @@ pub proof fn conditions_are_as_written(
   }
 
   claim their(name).is_present() == :present(name) and their(name).is_absent() == :absent(name)
-  claim any_of(inner) == :any_of(inner) and all_of(inner) == :all_of(inner)
   claim my(name) == :my(name)
 }
 

@@ -1,5 +1,5 @@
 #!/bin/sh
-# Builds the program in test/node for Node, and runs it there. It runs in the package's folder.
+# Runs test/grown_conditions.stet again, built for Node. It starts in the package's folder.
 set -eu
 
 if ! command -v node > /dev/null; then
@@ -7,5 +7,5 @@ if ! command -v node > /dev/null; then
   exit 0
 fi
 
-stet build test/node/grown_conditions.stet --js tmp/node
+stet build test/grown_conditions.stet --js tmp/node
 node tmp/node/grown_conditions.js

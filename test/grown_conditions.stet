@@ -1,5 +1,5 @@
 // Grows conditions one part at a time, and confirms that every call answers as it does for the
-// single group. test/on_node.sh runs this on Node, whose stack holds only a few thousand calls.
+// single group. test/on_node.sh also runs this on Node, whose stack is much smaller.
 import matchmaker { Condition, Match, Party, all_of, any_of, their }
 import matchmaker { drop_demand, explain, partners, place }
 
@@ -91,8 +91,7 @@ fn confirm_candidates_need(condition: Condition) {
   confirm("partners after dropping", partners(asker, candidates).size, 2)
 }
 
-fn main() {
-  size = 20_000
+fn confirm_each_growth(size: Int) {
   for kind in Kind.all {
     accepted: List<Int> = if kind == :allowed { [0, 1] } else { [2] }
     for growth in Growth.all {
@@ -103,4 +102,9 @@ fn main() {
       confirm_candidates_need(condition)
     }
   }
+}
+
+// Past 20,000, parts that are added in front go into further groups.
+fn main() {
+  for size in [20_000, 50_000] { confirm_each_growth(size) }
 }

@@ -1,0 +1,52 @@
+import matchmaker { Condition, Party, all_of, any_of, explain, their }
+
+type Kind = any | all
+type Side = front | back
+
+fn Kind.group(self, take parts: List<Condition>) -> Condition {
+  if self == :any { any_of(parts) } else { all_of(parts) }
+}
+
+fn has(number: Int) -> Condition { their("{number}").is_present() }
+
+type Step { side: Side, numbers: List<u8>, is_grouped: Bool }
+
+test "however a group is grown, it's the single group of its parts, in order" (
+  kind: Kind,
+  steps: List<Step>,
+) {
+  var whole = kind.group([]), expected = List<Condition>()
+  for step in steps {
+    parts = step.numbers.map(number => has(number))
+    added: List<Condition> = if step.is_grouped { [kind.group(parts)] } else { parts }
+    whole = kind.group(if step.side == :front { added + [whole] } else { [whole] + added })
+    expected = if step.side == :front { parts + expected } else { expected + parts }
+  }
+
+  expect whole == if kind == :any { :any_of(expected) } else { :all_of(expected) }
+}
+
+test "a grown condition prints like the single group, and is the same demand" {
+  grown = any_of([has(1), any_of([any_of([has(2)]), has(3)])])
+  expect "{grown}" == "any of (1 is present, 2 is present, 3 is present)"
+
+  var job = Party("job")
+  job.need(grown)
+  job.need(any_of([has(1), has(2), has(3)]))
+  expect explain(job, []).findings.size == 1
+}
+
+test "a group of the other kind stays a group, even if it's empty" {
+  parts: List<Condition> = each([], [has(1), has(2)])
+  expect any_of([any_of([has(0)]), all_of(parts)]) == :any_of([has(0), :all_of(parts)])
+  expect all_of([all_of([has(0)]), any_of(parts)]) == :all_of([has(0), :any_of(parts)])
+}
+
+test "a part that's put in front of a group joins it, until there are 20,000" {
+  parts = List.filled_by(20_001, has)
+  full = any_of([parts[1], any_of(parts[2..])])
+  is_joined = full == :any_of(copy parts[1..])
+  is_nested = any_of([parts[0], full]) == :any_of([parts[0], full])
+  is_joined_at_end = any_of([full, parts[0]]) == :any_of(parts[1..] + [parts[0]])
+  expect is_joined and is_nested and is_joined_at_end
+}
