@@ -1,6 +1,6 @@
 import json
 import matchmaker { Demand, Explanation, Finding, Operator, Party, ToValue }
-import matchmaker { all_of, any_of, explain, my, their }
+import matchmaker { all_of, any_of, explain, my, place, their }
 import unicode
 import ./cluster { job, machine, machine_for }
 import ./samples { written }
@@ -186,4 +186,15 @@ test "a name is quoted only if it has to be" {
   name = each("kubernetes.io/arch", "c++", "mémoire", "内存")
   expect "{their(name).is_present()}" == "{name} is present"
   expect "{their("memory gb").at_least(my(""))}" == `"memory gb" >= its own ""`
+}
+
+test "a printed stock doesn't hide characters in names" {
+  var offers = [Party("oak")], queue = [Party("job"), Party("job\u{202e}")]
+  offers[0].set_stock("gpus", 3)
+  offers[0].set_stock("gpus\u{200b}", 4)
+  queue[1].use("gpus\u{200b}", 1)
+  _ = place(queue, edit offers)
+  expect "{offers[0].stock}"
+    == `Stock { totals: Map { "gpus": 3, "gpus\u200b": 4 }, `
+      + `holdings: Map { "job": Map {}, "job\u202e": Map { "gpus\u200b": 1 } } }`
 }
