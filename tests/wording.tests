@@ -1,5 +1,5 @@
 import json
-import matchmaker { Demand, Explanation, Finding, Operator, Party, ToValue }
+import matchmaker { AmountError, Demand, Explanation, Finding, Operator, Party, ToValue }
 import matchmaker { all_of, any_of, explain, my, place, their }
 import unicode
 import ./cluster { job, machine, machine_for }
@@ -170,12 +170,17 @@ test "no two demands print alike, however they're named" {
   }
 }
 
-test "text with every character in it can be seen, and read back exactly" {
+fn every_character() -> Text {
   var text = ""
   for code in 0..=0x10ffff {
     if Char.of(u32(code)) is some(c) { text.push_char(c) }
   }
 
+  text
+}
+
+test "text with every character in it can be seen, and read back exactly" {
+  text = every_character()
   printed = "{text.to_value()}"
   expect printed.chars.all(can_be_seen)
   is_read_back = json.decode<Text>(printed) == text
@@ -197,4 +202,42 @@ test "a printed stock doesn't hide characters in names" {
   expect "{offers[0].stock}"
     == `Stock { totals: Map { "gpus": 3, "gpus\u200b": 4 }, `
       + `holdings: Map { "job": Map {}, "job\u202e": Map { "gpus\u200b": 1 } } }`
+}
+
+fn printed_stock(resource: Str, holder: Str) -> Text {
+  var offers = [Party("oak")], request = Party(holder)
+  offers[0].set_stock(resource, 4)
+  request.use(resource, 1)
+  _ = place([request], edit offers)
+  "{offers[0].stock}"
+}
+
+test "a stock quotes its names just as text values are quoted" (resource: Text, holder: Text) {
+  piece = each(pieces)
+  (first, second) = ((resource + piece).to_value(), (piece + holder).to_value())
+  expect printed_stock(resource + piece, piece + holder)
+    == "Stock \{ totals: Map \{ {first}: 4 }, holdings: Map \{ {second}: Map \{ {first}: 1 } } }"
+}
+
+// One of each type that a caller can print, and that can hold a name or text.
+type Printable = value | operand | condition | demand | explanation | negative | below_held | stock
+
+fn Printable.naming(self, text: Str) -> Text {
+  match self {
+    :value => "{[text].to_value()}"
+    :operand => "{my(text)}"
+    :condition => "{their(text).is_present()}"
+    :demand => "{Demand.their_mark(text)}"
+    :explanation => "{explain(Party("job"), [machine_for(text, 8)])}"
+    :negative => "{AmountError.negative(text)}"
+    :below_held => "{AmountError.below_held(text, 1)}"
+    :stock => printed_stock(text, text)
+  }
+}
+
+test "whatever the package prints, no character in a name is hidden" {
+  printable = each(Printable.all)
+  lines = printable.naming(every_character()).split('\n').list()
+  is_all_seen = lines.all(line => line.chars.all(can_be_seen))
+  expect is_all_seen and lines.size == printable.naming("x").lines().size
 }
