@@ -238,7 +238,7 @@ The proofs are about calls that return, and say nothing about how long one takes
 - How shortening breaks a tie among findings that you've rearranged.
 - That a queue of 100,000 is placed on one offer, placed again and released within 5 s.
 - How everything is printed, including the counts and suggestions in a printed explanation.
-- That no name or text in a printed demand can hide a character, forge a line or make two demands print the same. A few blank symbols still get through, and a printed stock can hide characters in names, as REVIEWS.md shows.
+- That no name or text in a printed demand can hide a character, forge a line or make two demands print the same. Nor can one hide a character in a printed stock or failure. A few blank symbols still get through, as REVIEWS.md shows.
 - That a pool of 200,000 can be matched and explained, and its explanation shortened, that a long condition isn't copied for each candidate, and that one that's grown to 20,000 parts, or nested 20,000 deep, is about as quick to use as a flat one.
 - That a grown condition keeps its parts in order, and is the same demand as the single group.
 - That a condition that's grown to 20,000 or 50,000 parts can be needed, preferred, placed, explained, printed and dropped on Node.

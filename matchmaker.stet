@@ -3,10 +3,10 @@
 
 pub module
 
-import json
 import type_parts { Array, Slice }
 import unicode
 import ./number { Relation }
+import ./quoting { quoted, shown_name }
 import ./stock as stocks { amount_of, has_released, has_taken }
 
 part values

@@ -1,6 +1,8 @@
 // A party's stock of named resources, and who holds how much of it. This is a module of its own, so
 // that nothing else can write the amounts.
 
+import ./quoting { quoted }
+
 pub type Amount = Int where it >= 0
 
 // Amounts by the name of their resource. One that isn't listed is 0.
@@ -119,9 +121,18 @@ internal fn Stock.release(edit self, name: Str) -> Bool {
 // Without this, a Party couldn't be printed.
 pub Stock is Shown {
   fn text(self) -> Text {
-    totals = Map.of_pairs(@supplies.map((resource, supply) => (resource, supply.total)))
-    "Stock \{ totals: {totals}, holdings: {@holdings} }"
+    totals = shown_map(@supplies, supply => "{supply.total}")
+    holdings = shown_map(@holdings, taken => shown_map(taken, amount => "{amount}"))
+    "Stock \{ totals: {totals}, holdings: {holdings} }"
   }
+}
+
+// This is how a Map prints itself, except that a Map leaves hidden characters in its keys.
+fn shown_map<V>(map: Map<Text, V>, shown_value: fn(V) -> Text) -> Text {
+  if map.is_empty() { return "Map \{}" }
+
+  entries = map.map((name, value) => "{quoted(name)}: {shown_value(value)}")
+  "Map \{ {entries.join(", ")} }"
 }
 
 // The claims above are written in terms of these definitions.

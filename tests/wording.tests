@@ -241,3 +241,15 @@ test "whatever the package prints, no character in a name is hidden" {
   is_all_seen = lines.all(line => line.chars.all(can_be_seen))
   expect is_all_seen and lines.size == printable.naming("x").lines().size
 }
+
+test "a stock escapes spaces, controls and separators, and leaves plain names as they are" {
+  (name, escaped) =
+    each(("\u{a0}", `\u00a0`), ("\u{9b}", `\u009b`), ("\u{2028}", `\u2028`), ("gb", "gb"))
+  expect printed_stock(name, name)
+    == `Stock { totals: Map { "?": 4 }, holdings: Map { "?": Map { "?": 1 } } }`.replace(
+      "?",
+      escaped,
+    )
+}
+
+expect "{Party("oak").stock}" == `Stock { totals: Map {}, holdings: Map {} }`
