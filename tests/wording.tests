@@ -253,3 +253,24 @@ test "a stock escapes spaces, controls and separators, and leaves plain names as
 }
 
 expect "{Party("oak").stock}" == `Stock { totals: Map {}, holdings: Map {} }`
+
+// How a job that tolerates "spot" is told of this mark.
+fn printed_mark(mark: Str) -> Text {
+  var request = Party("job"), offer = Party("oak")
+  request.tolerate("spot")
+  offer.mark(mark)
+  "{explain(request, [offer]).findings[0].demand}"
+}
+
+test "a blank symbol is escaped, and one that has a dot isn't" {
+  (mark, expected) = each(
+    ("spot\u{2800}", `"spot\u2800"`),
+    ("\u{2800}", `"\u2800"`),
+    ("spot\u{1d159}", `"spot\ud834\udd59"`),
+    ("spot\u{13442}", `"spot\ud80d\udc42"`),
+    ("spot\u{2801}", "spot\u{2801}"),
+  )
+  expect printed_mark(mark) == "candidate's mark, not tolerated: {expected}"
+}
+
+expect "{their("team").equals("ads\u{16fe4}")}" == `team == "ads\ud81b\udfe4"`
