@@ -99,9 +99,15 @@ test "a suggestion that's printed by itself can't forge a line or clear the scre
     == `candidate's mark, not tolerated: "x\noak scores 9\u001b[2J"`
 }
 
+// Unicode counts these as printable, but they're drawn as nothing.
+const blank_symbols = "\u{2800}\u{16fe4}\u{1d159}\u{13441}\u{13442}".char_list()
+
 // Whether a reader can see the character, and can tell it from a plain space.
 fn can_be_seen(c: Char) -> Bool {
-  unicode.is_printable(c) and not unicode.is_default_ignorable(c) and not c.is_unsafe_to_print()
+  unicode.is_printable(c)
+    and not unicode.is_default_ignorable(c)
+    and not c.is_unsafe_to_print()
+    and not blank_symbols.has(c)
 }
 
 // One demand for each place where a party's own text can be.
@@ -130,6 +136,7 @@ const pieces: List<Text> = [
   "\u{200e}",
   "\u{feff}",
   "\u{e0001}",
+  "\u{2800}",
   `"`,
   `\n`,
   `\u200e`,
@@ -242,9 +249,14 @@ test "whatever the package prints, no character in a name is hidden" {
   expect is_all_seen and lines.size == printable.naming("x").lines().size
 }
 
-test "a stock escapes spaces, controls and separators, and leaves plain names as they are" {
-  (name, escaped) =
-    each(("\u{a0}", `\u00a0`), ("\u{9b}", `\u009b`), ("\u{2028}", `\u2028`), ("gb", "gb"))
+test "a stock escapes spaces, controls, separators and blanks, and leaves plain names as they are" {
+  (name, escaped) = each(
+    ("\u{a0}", `\u00a0`),
+    ("\u{9b}", `\u009b`),
+    ("\u{2028}", `\u2028`),
+    ("\u{2800}", `\u2800`),
+    ("gb", "gb"),
+  )
   expect printed_stock(name, name)
     == `Stock { totals: Map { "?": 4 }, holdings: Map { "?": Map { "?": 1 } } }`.replace(
       "?",
@@ -274,3 +286,9 @@ test "a blank symbol is escaped, and one that has a dot isn't" {
 }
 
 expect "{their("team").equals("ads\u{16fe4}")}" == `team == "ads\ud81b\udfe4"`
+
+// Nothing else in this name would have it quoted.
+test "a blank symbol is hidden nowhere, even in a name that's otherwise plain" {
+  (printable, blank) = (each(Printable.all), each(blank_symbols))
+  expect not printable.naming("spot{blank}").chars.any(c => c == blank)
+}
