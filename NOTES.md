@@ -34,7 +34,7 @@
 - A condition on a value of the wrong kind doesn't compile. `below`, `at_most`, `above` and `at_least` refuse text, a Bool or a list. `equals`, `differs_from`, `includes` and `excludes` refuse a list. `is_one_of` and `is_none_of` refuse a single number, text or Bool. Arrays and slices count as lists.
 - Every comparison takes `my(…)`, a `Value` or an `Operand`, whose kind is only known at run time. If that kind is wrong, the condition isn't met.
 - Names of attributes, marks, resources and requests, and text values, are compared exactly, including case. No toleration is a wildcard.
-- Text values are printed as JSON strings, with every character that can't be seen escaped. So is a name that's empty, or has such a character, a space, a quote, a comma or a parenthesis, and every resource and holder in a printed stock. Letters that only look alike, such as a Latin and a Cyrillic "a", are printed as they are.
+- Text values are printed as JSON strings, with every character that can't be seen escaped. So is a name that's empty, or has such a character, a space, a quote, a comma or a parenthesis, and every resource and holder in a printed stock. The blank symbols U+2800, U+16FE4, U+1D159, U+13441 and U+13442 count as characters that can't be seen. Letters that only look alike, such as a Latin and a Cyrillic "a", are printed as they are.
 - An Int and a float are compared by their exact values, so 2 equals 2.0. NaN is neither equal to nor different from any number.
 - Two lists are neither equal nor different, even as items of another list. A single value is never taken for a list of one.
 - One item of another kind is enough to fail `is_none_of` or `excludes`, so 64 isn't none of `[32, "64"]`. An empty list passes both, against any value that's present.

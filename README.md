@@ -206,6 +206,9 @@ A request that isn't placed takes nothing, and doesn't hold up those behind it. 
 
 Each request is matched against every offer. Placing 100,000 requests on one offer took about 20 ms, and placing 30,000 on 10,000 offers took about 16 s.
 
+### Printing
+Wherever the package prints a name or text, as in an explanation, a condition or a stock, it escapes each character that can't be seen, as in `"gpus\u200b"`. That includes the blank symbols U+2800, U+16FE4, U+1D159, U+13441 and U+13442, but a font may draw still others blank. A name, List or Map that you print yourself, such as `party.name` or what `held_names` or `taken_by` returns, doesn't go through the package. To have a name escaped, print `Value.text(name)`.
+
 ## What's proved
 - Two parties match exactly when each meets all of the other's conditions, tolerates all of its marks and has room for all that it uses, whichever asks.
 - Each comparison means what its row under "Describing a party" says, for values of every kind. Apart from `is_absent`, none holds if an attribute that it names is missing, on either side. Opposites, such as `below` and `at_least`, never both hold.
@@ -238,7 +241,7 @@ The proofs are about calls that return, and say nothing about how long one takes
 - How shortening breaks a tie among findings that you've rearranged.
 - That a queue of 100,000 is placed on one offer, placed again and released within 5 s.
 - How everything is printed, including the counts and suggestions in a printed explanation.
-- That no name or text in a printed demand can hide a character, forge a line or make two demands print the same. Nor can one hide a character in a printed stock or failure. A few blank symbols still get through, as REVIEWS.md shows.
+- That no name or text in a printed demand can hide a character, forge a line or make two demands print the same. Nor can one hide a character in a printed stock or failure.
 - That a pool of 200,000 can be matched and explained, and its explanation shortened, that a long condition isn't copied for each candidate, and that one that's grown to 20,000 parts, or nested 20,000 deep, is about as quick to use as a flat one.
 - That a grown condition keeps its parts in order, and is the same demand as the single group.
 - That a condition that's grown to 20,000 or 50,000 parts can be needed, preferred, placed, explained, printed and dropped on Node.

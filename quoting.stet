@@ -27,5 +27,11 @@ internal fn quoted(text: Str) -> Text {
 
 // The only space that counts as visible is the plain one.
 fn is_visible(c: Char) -> Bool {
-  unicode.is_printable(c) and not unicode.is_default_ignorable(c)
+  unicode.is_printable(c) and not unicode.is_default_ignorable(c) and not is_blank_symbol(c)
+}
+
+// Unicode counts these as printable, but they're drawn as nothing: the blank Braille pattern, the
+// Khitan filler, the null notehead, and the Egyptian full and half blanks.
+fn is_blank_symbol(c: Char) -> Bool {
+  c is '\u{2800}' | '\u{16fe4}' | '\u{1d159}' | '\u{13441}' | '\u{13442}'
 }
