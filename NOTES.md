@@ -1,7 +1,7 @@
 # Notes
 
 ## Open questions about the spec
-- Should a limit shorten the suggestions too? A finding that's left out may have a gain, and the ticket on shortening has no such case. Rule 6 says that it has to be suggested, so today the limit only cuts the findings. A shortened explanation can therefore still be long, if many demands would each gain a partner. Cutting those too would need an exception to rule 6, and wording for the ones that aren't shown.
+There are none.
 
 ## Rules that must always hold
 1. I'm matched with a partner exactly when each of us meets all of the other's conditions, tolerates all of the other's marks and has room for all that the other uses, whichever of us asks.
@@ -45,6 +45,7 @@
 - Findings that removed equally many keep the order in which they came up: the asker's conditions, and then the rest by candidate. For one candidate, that's its conditions, the asker's marks, its own marks, the asker's uses and then its own uses, each in the order they were first stated.
 - Suggestions with equal gains keep the order of the findings, so the one that removed more comes first.
 - Shortening keeps the findings that removed the most, and a tie at the cut goes to the earlier one. If a caller has put the findings in another order, it first puts those that removed the most back in front.
+- A limit cuts only the findings, and never the suggestions, as rule 6 requires. So a shortened explanation can still be long, if many demands would each gain a partner.
 - A negative limit is a failure that the caller can catch.
 - Matching reserves nothing, so one offer can be a partner of many requests. It ignores names, so a placed request's own holding counts against it.
 - An amount is from 0 to 2^63 − 1, is 0 until it's stated, and is replaced if it's stated again. A negative one, or a stock below what's held, is a failure that the caller can catch, and changes nothing.
