@@ -26,7 +26,15 @@ pub fn place(queue: [Party], edit offers: [Party]) -> List<Placement> {
       is_settled(placements[earlier], queue[earlier], old offers, offers)
     }
 
+    spec before = offers
     placements.push(place_request(request, edit offers))
+    prove have_only_filled(offers, before)
+    prove every earlier in queue[..turn] {
+      every index, offer in offers {
+        if are_partners(earlier, offer) { are_partners(earlier, before[index]) }
+      }
+    }
+
     spec so_far = History { states: so_far.states + [offers] }
   }
 
