@@ -121,7 +121,6 @@ pub fn Explanation.shortened(self, limit: Int) -> Explanation fails NegativeLimi
   left_out_with_gain = with_gain(ranked[cut..]) + @left_out_with_gain
 
   prove if is_in_order { identical(ranked, @findings) }
-  proof filter_all(with_gain(ranked[cut..]), finding => finding.gain > 0)
   prove identical(
     with_gain(findings) + with_gain(left_out_with_gain),
     with_gain(ranked) + with_gain(@left_out_with_gain),

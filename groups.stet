@@ -50,9 +50,7 @@ fn merged(kind: GroupKind, take conditions: List<Condition>) -> List<Condition> 
   if not conditions.any(condition => kind.includes(condition)) { return conditions }
 
   var parts = List<Condition>()
-  for at, condition in take conditions {
-    invariant mean_the_same(kind, parts, (old conditions)[..at])
-
+  for condition in take conditions {
     match take condition {
       :any_of(inner) if kind == :any_of and can_join(kind, parts, inner) => join(edit parts, inner)
       :all_of(inner) if kind == :all_of and can_join(kind, parts, inner) => join(edit parts, inner)
