@@ -243,7 +243,7 @@ The proofs are about calls that return, and say nothing about how long one takes
 - How everything is printed, including the counts and suggestions in a printed explanation.
 - That no name or text in a printed demand can hide a character, forge a line or make two demands print the same. Nor can one hide a character in a printed stock or failure.
 - That a pool of 200,000 can be matched and explained, and its explanation shortened, that a long condition isn't copied for each candidate, and that one that's grown to 20,000 parts, or nested 20,000 deep, is about as quick to use as a flat one.
-- That a grown condition keeps its parts in order, and is the same demand as the single group.
+- That a condition that's grown to at most 20,000 parts keeps them in order, and is the same demand as the single group.
 - That a condition that's grown to 20,000 or 50,000 parts can be needed, preferred, placed, explained, printed and dropped on Node.
 
 Every operator is also compared with a plain model on every two of 131 small values, and so are matching, explaining and shortening, on generated parties. Placing, releasing and restating a stock are compared with another, on generated steps.
