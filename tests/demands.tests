@@ -151,6 +151,21 @@ test "a machine that's too small keeps its condition, which shows in the next ex
   ]
 }
 
+test "a machine that drops a condition for one job is open to everyone" {
+  var request = Party("job"), machines = [Party("payroll")]
+  request.set("team", "vision")
+  machines[0].need(their("team").equals("finance"))
+  teamless = Party("stranger")
+  expect not is_match(teamless, machines[0])
+
+  suggestions = explain(request, machines).suggestions()
+  expect suggestions.map(finding => finding.demand)
+    == [Demand.their_condition(their("team").equals("finance"))]
+
+  drop_demand(suggestions[0].demand, edit request, edit machines)
+  expect is_match(request, machines[0]) and is_match(teamless, machines[0])
+}
+
 fn with_gpus(count: Int) -> Party {
   var party = Party("")
   party.set("gpus", count)

@@ -1,4 +1,4 @@
-import matchmaker { Condition, Demand, Finding, drop_demand, explain, my, partners, their }
+import matchmaker { Condition, Demand, Finding, Party, drop_demand, explain, my, partners, their }
 import ./cluster { job, machine, machine_for }
 
 fn enough_memory() -> Condition { their("memory_gb").at_least(my("memory_gb")) }
@@ -48,6 +48,22 @@ test "a condition that's stated twice is one demand" {
   request.need(their("memory_gb").at_least(64))
   request.need(their("memory_gb").at_least(64.0))
   expect explain(request, [machine(8)]).findings.map(finding => finding.gain) == [1, 0]
+}
+
+test "a list in two orders is two demands" {
+  conditions = [["speech", "ads"], ["ads", "speech"]].map(teams => their("team").is_one_of(teams))
+  var request = Party("job"), machines = [Party("oak"), Party("elm")]
+  request.set("team", "vision")
+  for index, condition in conditions { machines[index].need(condition) }
+
+  explanation = explain(request, machines)
+  expected = conditions.map(condition => Finding {
+    demand: :their_condition(condition),
+    removed: 1,
+    gain: 1,
+  })
+
+  expect explanation.findings == expected and explanation.suggestions() == expected
 }
 
 test "the asker's own mark can be what removes its candidates" {

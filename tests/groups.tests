@@ -1,4 +1,4 @@
-import matchmaker { Condition, Party, all_of, any_of, explain, their }
+import matchmaker { Condition, Party, all_of, any_of, explain, partners, their }
 
 type Kind = any | all
 type Side = front | back
@@ -36,6 +36,22 @@ test "a grown condition prints like the single group, and is the same demand" {
   expect explain(job, []).findings.size == 1
 }
 
+test "an empty group adds no parts, and a group of one isn't the same demand as its part" {
+  gpu = their("gpu").is_present()
+  var job = Party("job")
+  for condition in [gpu, any_of([gpu]), any_of([any_of([]), gpu]), all_of([])] {
+    job.need(condition)
+  }
+
+  explanation = explain(job, [Party("machine")])
+  expect explanation.findings.map(finding => ("{finding.demand}", finding.removed)) == [
+    ("asker's condition: gpu is present", 1),
+    ("asker's condition: any of (gpu is present)", 1),
+    ("asker's condition: all of ()", 0),
+  ]
+  expect explanation.suggestions().is_empty()
+}
+
 test "a group of the other kind stays a group, even if it's empty" {
   parts: List<Condition> = each([], [has(1), has(2)])
   expect any_of([any_of([has(0)]), all_of(parts)]) == :any_of([has(0), :all_of(parts)])
@@ -49,4 +65,27 @@ test "a part that's put in front of a group joins it, until there are 20,000" {
   is_nested = any_of([parts[0], full]) == :any_of([parts[0], full])
   is_joined_at_end = any_of([full, parts[0]]) == :any_of(parts[1..] + [parts[0]])
   expect is_joined and is_nested and is_joined_at_end
+}
+
+fn machine_on(host: Str) -> Party {
+  var party = Party("machine")
+  party.set("host", host)
+  party
+}
+
+test "growing in front starts a second group past 20,000 parts, and a third at 21,000" {
+  var whole = their("host").equals("h0"), size = 1
+  for (wanted, group_count) in [(20_000, 1), (20_001, 2), (20_999, 2), (21_000, 3)] {
+    while size < wanted {
+      whole = any_of([their("host").equals("h{size}"), whole])
+      size += 1
+    }
+
+    expect "{whole}".count("any of") == group_count
+
+    var job = Party("job")
+    job.need(whole)
+    machines = [machine_on("h0"), machine_on("h{size - 1}"), machine_on("other")]
+    expect partners(job, machines).map(found => Int(found.index)) == [0, 1]
+  }
 }

@@ -71,6 +71,24 @@ test "dropping a condition opens only the offer that has room" {
   expect place([job], edit offers) == [placed_on(1)]
 }
 
+test "an unmatched job isn't told which drop would let it wait for a busy offer" {
+  var offers = [stocked("oak", 64)], job = using("job", 64)
+  _ = place([using("earlier", 8)], edit offers)
+  offers[0].mark("spot")
+  expect place([job], edit offers) == [Placement.unmatched]
+
+  explanation = explain(job, offers)
+  mark = Finding { demand: :their_mark("spot"), removed: 1, gain: 0 }
+  expect explanation.findings
+    == [mark, Finding { demand: :my_use("memory_gb"), removed: 1, gain: 0 }]
+
+  short = explanation.shortened(1)
+  expect short.findings == [mark] and short.left_out == 1 and short.suggestions().is_empty()
+
+  job.tolerate("spot")
+  expect place([job], edit offers) == [Placement.waiting]
+}
+
 test "no preference outweighs a lack of room" {
   var offers = oak_and_elm(), queue = [96, 32, 33].map(amount => using("job {amount}", amount))
   for edit job in queue { job.prefer(their("zone").equals("west"), 1_000) }
@@ -144,6 +162,21 @@ test "a release gives back what was taken, and lets a waiting job in" {
 
   offers[0].set_stock("memory_gb", 96)
   expect memory_left(offers) == [0, 0]
+}
+
+test "a large job waits at the front of the queue for as long as small ones keep arriving" {
+  var offers = [stocked("oak", 64)]
+  big = using("big", 64)
+  _ = place([using("small 0", 8), using("small 1", 8)], edit offers)
+  for round in 0..100 {
+    expect release("small {round}", edit offers) == 1
+    expect place([big, using("small {round + 2}", 8)], edit offers)
+      == [Placement.waiting, placed_on(0)]
+    expect memory_left(offers) == [48]
+  }
+
+  for name in ["small 100", "small 101"] { expect release(name, edit offers) == 1 }
+  expect place([big], edit offers) == [placed_on(0)]
 }
 
 test "a name is held once, and is released wherever its offer now is" {

@@ -1,6 +1,6 @@
 import json
 import matchmaker { AmountError, Demand, Explanation, Finding, Operator, Party, ToValue }
-import matchmaker { all_of, any_of, explain, my, place, their }
+import matchmaker { all_of, any_of, explain, is_match, my, place, their }
 import unicode
 import ./cluster { job, machine, machine_for }
 import ./samples { written }
@@ -198,6 +198,17 @@ test "a name is quoted only if it has to be" {
   name = each("kubernetes.io/arch", "c++", "mémoire", "内存")
   expect "{their(name).is_present()}" == "{name} is present"
   expect "{their("memory gb").at_least(my(""))}" == `"memory gb" >= its own ""`
+}
+
+test "text that only looks alike is different, and is printed as it was written" {
+  var request = Party("job")
+  request.set("team", "caf\u{e9}")
+  offer = machine_for("cafe\u{301}", 8)
+  expect not is_match(request, offer)
+
+  findings = explain(request, [offer]).findings
+  expect findings.map(finding => (finding.removed, finding.gain)) == [(1, 1)]
+  expect "{findings[0].demand}" == "candidate's condition: team == \"cafe\u{301}\""
 }
 
 test "a printed stock doesn't hide characters in names" {
