@@ -313,11 +313,6 @@ pub spec fn gained_without(demand: Demand, asker: Party, candidates: [Party]) ->
   if is_use(demand) { 0 } else { removed_only_by(demand, asker, candidates) }
 }
 
-pub spec fn blocks_alone(demand: Demand, asker: Party, candidate: Party) -> Bool {
-  blocks(demand, asker, candidate)
-    and every other: Demand { other == demand or not blocks(other, asker, candidate) }
-}
-
 pub spec fn is_worth_reporting(demand: Demand, asker: Party, candidates: [Party]) -> Bool {
   (demand is :my_condition(condition) and asker.conditions.has(condition))
     or removed_by(demand, asker, candidates) > 0

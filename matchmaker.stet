@@ -17,6 +17,8 @@ part parties
 part resources
 part ranking
 part demands
+part blocking
+part dropping
 part explanation
 part placing
 part wording
