@@ -77,3 +77,31 @@ proof fn each_demand_blocks_unless_met(asker: Party, candidate: Party) {
     blocks(:their_use(resource), asker, candidate) != (amount <= asker.stock.left(resource))
   }
 }
+
+proof fn others_are_listed_once_each(asker: Party, candidate: Party) {
+  spec others = other_blocking_demands(asker, candidate)
+
+  claim every demand: Demand {
+    others.has(demand) == (demand is not :my_condition(_) and blocks(demand, asker, candidate))
+  }
+
+  claim others.all_distinct(demand => demand)
+
+  spec conditions = candidate.conditions.keys().map(condition => Demand.their_condition(condition))
+  spec my_marks = asker.marks.keys().map(mark => Demand.my_mark(mark))
+  spec their_marks = candidate.marks.keys().map(mark => Demand.their_mark(mark))
+  spec my_uses = asker.usage.keys().map(resource => Demand.my_use(resource))
+  spec their_uses = candidate.usage.keys().map(resource => Demand.their_use(resource))
+  spec stated = conditions + my_marks + their_marks + my_uses + their_uses
+  prove every demand in stated { demand is not :my_condition(_) }
+  prove every demand: Demand {
+    if blocks(demand, asker, candidate) { demand is :my_condition(_) or stated.has(demand) }
+  } by {
+    cases demand
+  }
+
+  prove (conditions + my_marks).all_distinct(demand => demand)
+  prove (conditions + my_marks + their_marks).all_distinct(demand => demand)
+  prove (conditions + my_marks + their_marks + my_uses).all_distinct(demand => demand)
+  prove stated.all_distinct(demand => demand)
+}

@@ -21,15 +21,17 @@ pub fn unmet_demands(asker: Party, candidate: Party) -> Set<Demand> {
   claim result.is_empty() == are_partners(asker, candidate)
   claim result.keys() == blocking_demands(asker, candidate)
 
+  // `add_unmet_conditions` could find these, but moving them from a List to the Set is slower.
   var unmet = Set<Demand>()
+  spec stated = asker.conditions.keys().map(condition => Demand.my_condition(condition))
   for condition in asker.conditions {
     invariant unmet.keys()
-      == visited(asker.conditions, _rest)
-        .map(stated => Demand.my_condition(stated))
-        .filter(demand => blocks(demand, asker, candidate))
+      == visited(stated, _rest.size()).filter(demand => blocks(demand, asker, candidate))
     invariant every demand: Demand {
-      is_checked = demand is :my_condition(asked) and not _rest.has(asked)
-      unmet.has(demand) == (is_checked and blocks(demand, asker, candidate))
+      unmet.has(demand)
+        == (demand is :my_condition(asked)
+          and not _rest.has(asked)
+          and blocks(demand, asker, candidate))
     }
 
     if not condition.holds(asker.attributes, candidate.attributes) {
@@ -39,10 +41,10 @@ pub fn unmet_demands(asker: Party, candidate: Party) -> Set<Demand> {
 
   others = other_unmet_demands(asker, candidate)
   spec mine = unmet.keys()
-  for demand in others {
-    invariant unmet.keys() == mine + visited(others, _rest)
+  for index, demand in others {
+    invariant unmet.keys() == mine + others[..index]
     invariant every other: Demand {
-      unmet.has(other) == (blocks(other, asker, candidate) and not _rest.has(other))
+      unmet.has(other) == (mine.has(other) or others[..index].has(other))
     }
 
     unmet.add(demand)
@@ -52,100 +54,92 @@ pub fn unmet_demands(asker: Party, candidate: Party) -> Set<Demand> {
   unmet
 }
 
-// Returns the demands that keep the two apart, other than the asker's conditions.
-fn other_unmet_demands(asker: Party, candidate: Party) -> Set<Demand> {
+// Returns the demands that keep the two apart, other than the asker's conditions. Those are split
+// off because they're the same for every candidate, so `explain` can count them by position. As
+// Demands, all of a long condition would be copied and hashed for each candidate that fails it.
+fn other_unmet_demands(asker: Party, candidate: Party) -> List<Demand> {
   claim every demand: Demand {
     result.has(demand) == (demand is not :my_condition(_) and blocks(demand, asker, candidate))
   }
 
-  claim result.keys() == other_blocking_demands(asker, candidate)
+  claim result == other_blocking_demands(asker, candidate)
+  claim result.all_distinct(demand => demand)
 
-  var unmet = Set<Demand>()
-  for condition in candidate.conditions {
-    invariant unmet.keys()
-      == visited(candidate.conditions, _rest)
-        .map(stated => Demand.their_condition(stated))
-        .filter(demand => blocks(demand, asker, candidate))
-    invariant every demand: Demand {
-      is_checked = demand is :their_condition(asked) and not _rest.has(asked)
-      unmet.has(demand) == (is_checked and blocks(demand, asker, candidate))
-    }
-
-    if not condition.holds(candidate.attributes, asker.attributes) {
-      unmet.put(:their_condition(condition))
-    }
-  }
-
-  spec after_conditions = unmet.keys()
-  for mark in asker.marks {
-    invariant unmet.keys()
-      == after_conditions
-        + visited(asker.marks, _rest)
-          .map(stated => Demand.my_mark(stated))
-          .filter(demand => blocks(demand, asker, candidate))
-    invariant every demand: Demand {
-      is_checked =
-        demand is :their_condition(_) or (demand is :my_mark(name) and not _rest.has(name))
-      unmet.has(demand) == (is_checked and blocks(demand, asker, candidate))
-    }
-
-    if not candidate.tolerations.has(mark) { unmet.put(:my_mark(mark)) }
-  }
-
-  spec after_my_marks = unmet.keys()
-  for mark in candidate.marks {
-    invariant unmet.keys()
-      == after_my_marks
-        + visited(candidate.marks, _rest)
-          .map(stated => Demand.their_mark(stated))
-          .filter(demand => blocks(demand, asker, candidate))
-    invariant every demand: Demand {
-      is_checked = demand is :their_condition(_) | :my_mark(_)
-        or (demand is :their_mark(name) and not _rest.has(name))
-      unmet.has(demand) == (is_checked and blocks(demand, asker, candidate))
-    }
-
-    if not asker.tolerations.has(mark) { unmet.put(:their_mark(mark)) }
-  }
-
-  spec after_marks = unmet.keys()
-  for resource, amount in asker.usage {
-    invariant unmet.keys()
-      == after_marks
-        + asker.usage.keys()
-          .first_items(max(asker.usage.size - _rest.size(), 0))
-          .map(stated => Demand.my_use(stated))
-          .filter(demand => blocks(demand, asker, candidate))
-    invariant every demand: Demand {
-      is_checked = demand is :their_condition(_) | :my_mark(_) | :their_mark(_)
-        or (demand is :my_use(name) and not _rest.has(name))
-      unmet.has(demand) == (is_checked and blocks(demand, asker, candidate))
-    }
-
-    if amount > candidate.stock.left(resource) { unmet.put(:my_use(resource)) }
-  }
-
-  spec after_my_uses = unmet.keys()
-  for resource, amount in candidate.usage {
-    invariant unmet.keys()
-      == after_my_uses
-        + candidate.usage.keys()
-          .first_items(max(candidate.usage.size - _rest.size(), 0))
-          .map(stated => Demand.their_use(stated))
-          .filter(demand => blocks(demand, asker, candidate))
-    invariant every demand: Demand {
-      is_checked = demand is :their_condition(_) | :my_mark(_) | :their_mark(_) | :my_use(_)
-        or (demand is :their_use(name) and not _rest.has(name))
-      unmet.has(demand) == (is_checked and blocks(demand, asker, candidate))
-    }
-
-    if amount > asker.stock.left(resource) { unmet.put(:their_use(resource)) }
-  }
-
+  proof others_are_listed_once_each(asker, candidate)
+  var unmet = List<Demand>()
+  add_unmet_conditions(edit unmet, candidate, asker, condition => :their_condition(condition))
+  add_untolerated_marks(edit unmet, asker, candidate, mark => :my_mark(mark))
+  add_untolerated_marks(edit unmet, candidate, asker, mark => :their_mark(mark))
+  add_uses_without_room(edit unmet, asker, candidate, resource => :my_use(resource))
+  add_uses_without_room(edit unmet, candidate, asker, resource => :their_use(resource))
   unmet
 }
 
-// The keys that a loop over a Set has been through, in order.
-spec fn visited<K: Key + Copy>(keys: Set<K>, rest: SpecSet<K>) -> [K] {
-  keys.keys().first_items(max(keys.size - rest.size(), 0))
+// Each of these three checks one kind of demand that `maker` makes of `other`, and `as_demand` says
+// whether that's the asker's demand or the candidate's.
+
+fn add_unmet_conditions(
+  edit unmet: List<Demand>,
+  maker: Party,
+  other: Party,
+  as_demand: fn(Condition) -> Demand,
+) {
+  spec stated = maker.conditions.keys().map(as_demand)
+
+  claim unmet == old unmet + unmet_among(stated, maker, other)
+
+  for condition in maker.conditions {
+    invariant unmet == old unmet + unmet_among(visited(stated, _rest.size()), maker, other)
+
+    if not condition.holds(maker.attributes, other.attributes) { unmet.push(as_demand(condition)) }
+  }
+}
+
+fn add_untolerated_marks(
+  edit unmet: List<Demand>,
+  maker: Party,
+  other: Party,
+  as_demand: fn(Text) -> Demand,
+) {
+  spec stated = maker.marks.keys().map(as_demand)
+
+  claim unmet == old unmet + unmet_among(stated, maker, other)
+
+  for mark in maker.marks {
+    invariant unmet == old unmet + unmet_among(visited(stated, _rest.size()), maker, other)
+
+    if not other.tolerations.has(mark) { unmet.push(as_demand(mark)) }
+  }
+}
+
+fn add_uses_without_room(
+  edit unmet: List<Demand>,
+  maker: Party,
+  other: Party,
+  as_demand: fn(Text) -> Demand,
+) {
+  spec stated = maker.usage.keys().map(as_demand)
+
+  claim unmet == old unmet + unmet_among(stated, maker, other)
+
+  for resource, amount in maker.usage {
+    invariant unmet == old unmet + unmet_among(visited(stated, _rest.size()), maker, other)
+
+    if amount > other.stock.left(resource) { unmet.push(as_demand(resource)) }
+  }
+}
+
+// The claims above are written in terms of these definitions, and those in blocking.stet.
+
+// Those of `maker`'s demands that `other` doesn't meet.
+spec fn unmet_among(demands: [Demand], maker: Party, other: Party) -> [Demand] {
+  demands.filter(demand => match demand {
+    :my_condition(_) | :my_mark(_) | :my_use(_) => blocks(demand, maker, other)
+    :their_condition(_) | :their_mark(_) | :their_use(_) => blocks(demand, other, maker)
+  })
+}
+
+// The items that a loop over a Set or a Map has been through, given all of them in order.
+spec fn visited<T: Exact>(items: [T], unvisited_count: Int) -> [T] {
+  items.first_items(max(items.size - unvisited_count, 0))
 }

@@ -142,7 +142,7 @@ fn tally(asker: Party, candidates: [Party]) -> Map<Demand, Tally> {
   var tallies = Map<Demand, Tally>()
   for condition in asker.conditions {
     invariant tallies.keys()
-      == visited(asker.conditions, _rest).map(asked => Demand.my_condition(asked))
+      == visited(asker.conditions.keys(), _rest.size()).map(asked => Demand.my_condition(asked))
     invariant every demand: Demand {
       is_listed =
         demand is :my_condition(asked) and asker.conditions.has(asked) and not _rest.has(asked)
@@ -186,13 +186,13 @@ fn count_candidate(edit tallies: Map<Demand, Tally>, asker: Party, candidate: Pa
   proof only_demand_blocks_alone(others, asker, candidate)
   spec before = tallies.keys()
   prove every demand in blocking_conditions(asker, candidate) { before.has(demand) }
-  prove with_new(before, blocking_demands(asker, candidate)) == with_new(before, others.keys())
+  prove with_new(before, blocking_demands(asker, candidate)) == with_new(before, others)
   count_conditions(edit tallies, asker, failures, is_alone)
   count_others(edit tallies, others, is_alone)
 }
 
-// The asker's conditions have the first tallies. They're found by position, since a lookup would
-// hash all of a long condition for every candidate.
+// The asker's conditions have the first tallies, and are found by position. `other_unmet_demands`
+// says why.
 fn count_conditions(
   edit tallies: Map<Demand, Tally>,
   asker: Party,
@@ -214,17 +214,18 @@ fn count_conditions(
   }
 }
 
-fn count_others(edit tallies: Map<Demand, Tally>, unmet: Set<Demand>, is_alone: Bool) {
+fn count_others(edit tallies: Map<Demand, Tally>, unmet: [Demand], is_alone: Bool) {
+  proved require unmet.all_distinct(demand => demand)
   claim every demand: Demand {
     is_counted(demand, old tallies, tallies, unmet.has(demand), is_alone)
   }
 
-  claim tallies.keys() == with_new((old tallies).keys(), unmet.keys())
+  claim tallies.keys() == with_new((old tallies).keys(), unmet)
 
-  for demand in unmet {
-    invariant tallies.keys() == with_new((old tallies).keys(), visited(unmet, _rest))
+  for index, demand in unmet {
+    invariant tallies.keys() == with_new((old tallies).keys(), unmet[..index])
     invariant every other: Demand {
-      is_counted(other, old tallies, tallies, unmet.has(other) and not _rest.has(other), is_alone)
+      is_counted(other, old tallies, tallies, unmet[..index].has(other), is_alone)
     }
 
     tallies.get_or_insert(demand, Tally {}).add_candidate(is_alone and demand.can_be_dropped())
@@ -236,7 +237,8 @@ fn Tally.add_candidate(edit self, is_gained: Bool) {
   if is_gained { @gain += 1 }
 }
 
-proof fn only_demand_blocks_alone(others: Set<Demand>, asker: Party, candidate: Party) {
+proof fn only_demand_blocks_alone(others: [Demand], asker: Party, candidate: Party) {
+  require others.all_distinct(demand => demand)
   require every demand: Demand {
     others.has(demand) == (demand is not :my_condition(_) and blocks(demand, asker, candidate))
   }
@@ -247,7 +249,7 @@ proof fn only_demand_blocks_alone(others: Set<Demand>, asker: Party, candidate: 
     }
   }
 
-  spec all = blocking_conditions(asker, candidate) + others.keys()
+  spec all = blocking_conditions(asker, candidate) + others
   prove all.size == failure_count(asker, candidate) + others.size
   prove every demand: Demand { all.has(demand) == blocks(demand, asker, candidate) }
   prove all.all_distinct(demand => demand)
