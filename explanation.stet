@@ -17,8 +17,6 @@ pub data Explanation {
   left_out_with_gain: List<Finding> = [],
 }
 
-pub data NegativeLimit { limit: Int }
-
 type Tally { removed: Int = 0, gain: Int = 0 }
 
 // Says how many candidates each demand removes, whether or not any partners are left.
@@ -52,88 +50,6 @@ pub fn explain(asker: Party, candidates: [Party]) -> Explanation {
   findings.sort_by_int(finding => -finding.removed)
   Explanation { candidate_count: candidates.size, findings }
 }
-
-// Returns the demands that would each gain some partners if dropped alone, largest gain first.
-// Those with equal gains keep the order of the findings. Shortening loses none of them.
-pub fn Explanation.suggestions(self) -> List<Finding> {
-  spec known = @findings + @left_out_with_gain
-
-  claim every finding in result { finding.gain > 0 and known.has(finding) }
-  claim every finding in known { finding.gain <= 0 or result.has(finding) }
-  claim every i in 1..result.size { result[i - 1].gain >= result[i].gain }
-  claim if known.all_distinct(finding => finding.demand) {
-    result.all_distinct(finding => finding.demand)
-  }
-
-  claim every later in 0..result.size {
-    every earlier in 0..later {
-      result[earlier].gain != result[later].gain
-        or appears_before(known, result[earlier], result[later])
-    }
-  }
-
-  // Nothing else decides them, which is how shortening is proved to keep them.
-  claim result == largest_gain_first(with_gain(@findings) + with_gain(@left_out_with_gain))
-
-  largest_gain_first(with_gain(@findings) + with_gain(@left_out_with_gain))
-}
-
-fn largest_gain_first(take findings: List<Finding>) -> List<Finding> {
-  findings.sort_with((a, b) => a.gain > b.gain)
-  findings
-}
-
-// Returns a copy that keeps just the `limit` findings that removed the most, and counts the rest as
-// left out. A tie at the cut goes to the earlier finding.
-pub fn Explanation.shortened(self, limit: Int) -> Explanation fails NegativeLimit {
-  spec is_in_order = @findings.sorted((a, b) => a.removed > b.removed)
-
-  claim fails == (limit < 0)
-  claim if succeeds { result.candidate_count == @candidate_count }
-  claim if succeeds { result.findings.size == min(limit, @findings.size) }
-  claim if succeeds {
-    result.findings.size + result.left_out == @findings.size + @left_out
-  }
-
-  claim if succeeds {
-    every finding in result.findings { @findings.has(finding) }
-  }
-
-  claim if succeeds { result.findings.sorted((a, b) => a.removed > b.removed) }
-  claim if succeeds {
-    every finding in @findings {
-      result.findings.has(finding)
-        or every kept in result.findings { kept.removed >= finding.removed }
-    }
-  }
-
-  claim if succeeds and is_in_order { result.findings == @findings[..result.findings.size] }
-  claim if succeeds and is_in_order { result.suggestions() == @suggestions() }
-
-  if limit < 0 { fail NegativeLimit { limit } }
-
-  // They're already in this order, unless the caller has rearranged them.
-  var ranked = copy @findings
-  ranked.sort_with((a, b) => a.removed > b.removed)
-
-  cut = min(limit, ranked.size)
-  findings = copy ranked[..cut]
-  left_out_with_gain = with_gain(ranked[cut..]) + @left_out_with_gain
-
-  prove if is_in_order { identical(ranked, @findings) }
-  prove identical(
-    with_gain(findings) + with_gain(left_out_with_gain),
-    with_gain(ranked) + with_gain(@left_out_with_gain),
-  )
-  Explanation {
-    candidate_count: @candidate_count,
-    findings,
-    left_out: @left_out + (ranked.size - cut),
-    left_out_with_gain,
-  }
-}
-
-fn with_gain(findings: [Finding]) -> List<Finding> { findings.filter(finding => finding.gain > 0) }
 
 fn tally(asker: Party, candidates: [Party]) -> Map<Demand, Tally> {
   claim every demand: Demand { is_tallied(demand, result, asker, candidates) }

@@ -20,6 +20,8 @@ part demands
 part blocking
 part dropping
 part explanation
+part suggestions
+part shortening
 part placing
 part wording
 
