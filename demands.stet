@@ -11,9 +11,6 @@ pub type Demand =
   | my_use(Text)
   | their_use(Text)
 
-// A party can't just need less, so a use can't be dropped.
-fn Demand.can_be_dropped(self) -> Bool { self is not :my_use(_) | :their_use(_) }
-
 // Returns every demand that keeps the two apart, so it's empty if they match. Its order breaks ties
 // among findings.
 pub fn unmet_demands(asker: Party, candidate: Party) -> Set<Demand> {

@@ -17,7 +17,8 @@ pub data Explanation {
   left_out_with_gain: List<Finding> = [],
 }
 
-type Tally { removed: Int = 0, gain: Int = 0 }
+// How many candidates a demand rules out, and how many of those no other demand does.
+type Tally { removed: Int = 0, removed_alone: Int = 0 }
 
 // Says how many candidates each demand removes, whether or not any partners are left.
 pub fn explain(asker: Party, candidates: [Party]) -> Explanation {
@@ -45,10 +46,20 @@ pub fn explain(asker: Party, candidates: [Party]) -> Explanation {
     }
   }
 
-  var findings = tally(asker, candidates)
-    .map((demand, counts) => Finding { demand, removed: counts.removed, gain: counts.gain })
+  var findings = tally(asker, candidates).map((demand, counts) => Finding {
+    demand,
+    removed: counts.removed,
+    gain: gain_from(demand, counts),
+  })
+
   findings.sort_by_int(finding => -finding.removed)
   Explanation { candidate_count: candidates.size, findings }
+}
+
+// Dropping a demand gains the candidates that it alone rules out. But a party can't just need less,
+// so a use can't be dropped, and gains nothing.
+fn gain_from(demand: Demand, counts: Tally) -> Int {
+  if demand is :my_use(_) | :their_use(_) { 0 } else { counts.removed_alone }
 }
 
 fn tally(asker: Party, candidates: [Party]) -> Map<Demand, Tally> {
@@ -96,6 +107,8 @@ fn count_candidate(edit tallies: Map<Demand, Tally>, asker: Party, candidate: Pa
   failures =
     asker.conditions.map(condition => not condition.holds(asker.attributes, candidate.attributes))
   others = other_unmet_demands(asker, candidate)
+
+  // Whether just one demand rules the candidate out.
   is_alone = failures.count(is_failed => is_failed) + others.size == 1
 
   prove failures.count(is_failed => is_failed) == failure_count(asker, candidate)
@@ -144,13 +157,13 @@ fn count_others(edit tallies: Map<Demand, Tally>, unmet: [Demand], is_alone: Boo
       is_counted(other, old tallies, tallies, unmet[..index].has(other), is_alone)
     }
 
-    tallies.get_or_insert(demand, Tally {}).add_candidate(is_alone and demand.can_be_dropped())
+    tallies.get_or_insert(demand, Tally {}).add_candidate(is_alone)
   }
 }
 
-fn Tally.add_candidate(edit self, is_gained: Bool) {
+fn Tally.add_candidate(edit self, is_alone: Bool) {
   @removed += 1
-  if is_gained { @gain += 1 }
+  if is_alone { @removed_alone += 1 }
 }
 
 proof fn only_demand_blocks_alone(others: [Demand], asker: Party, candidate: Party) {
@@ -202,7 +215,7 @@ spec fn is_counted(
   if not is_unmet { return after.get(demand) == before.get(demand) }
   after.get(demand) is some(now)
     and now.removed == was.removed + 1
-    and now.gain == was.gain + Int(is_alone and not is_use(demand))
+    and now.removed_alone == was.removed_alone + Int(is_alone)
 }
 
 spec fn is_tallied(
@@ -214,10 +227,10 @@ spec fn is_tallied(
   counts = tallies.get(demand) else Tally {}
   tallies.has(demand) == is_worth_reporting(demand, asker, candidates)
     and counts.removed == removed_by(demand, asker, candidates)
-    and counts.gain == gained_without(demand, asker, candidates)
+    and counts.removed_alone == removed_only_by(demand, asker, candidates)
 }
 
-// The claims above are written in terms of these definitions.
+// The claims above are written in terms of these definitions, and those in blocking.stet.
 
 pub spec fn removed_by(demand: Demand, asker: Party, candidates: [Party]) -> Int {
   candidates.count(candidate => blocks(demand, asker, candidate))
