@@ -3,7 +3,8 @@
 // time would be as deep as it's long.
 part of matchmaker
 
-// Holds if at least one of the conditions does, so it never holds if there are none.
+// Holds if at least one of the conditions does, so it never holds if there are none. An `any_of`
+// among them is merged into the result, unless it's very long and has parts in front of it.
 pub fn any_of(take conditions: List<Condition>) -> Condition {
   claim result is :any_of(_)
   claim every mine: Attributes {
@@ -19,6 +20,8 @@ pub fn any_of(take conditions: List<Condition>) -> Condition {
   :any_of(merged(:any_of, conditions))
 }
 
+// Holds if all of the conditions do, so it always holds if there are none. An `all_of` among them
+// is merged into the result, unless it's very long and has parts in front of it.
 pub fn all_of(take conditions: List<Condition>) -> Condition {
   claim result is :all_of(_)
   claim every mine: Attributes {
@@ -36,24 +39,28 @@ pub fn all_of(take conditions: List<Condition>) -> Condition {
 
 type GroupKind = any_of | all_of
 
-// Putting parts in front of a group moves all of its own, which takes quadratic time if it's done
-// again and again. So a group is only moved until it has this many, and then becomes the last part
-// of a new one. Groups that begin in that way are kept short, since there may be many of them.
-const longest_moved = 20_000
-const longest_moved_again = 1_000
+// Returns none if the condition isn't a group.
+fn Condition.group_kind(self) -> GroupKind? {
+  match self {
+    :any_of(_) => some(:any_of)
+    :all_of(_) => some(:all_of)
+    :compare(_) | :present(_) | :absent(_) => none
+  }
+}
 
-// Returns the conditions, with each group of this kind replaced by its parts.
+// Returns the conditions, with each group of this kind replaced by its parts. The exception is a
+// full group that has parts in front of it, which stays whole.
 fn merged(kind: GroupKind, take conditions: List<Condition>) -> List<Condition> {
   claim mean_the_same(kind, result, old conditions)
-  claim if not (old conditions).any(given => kind.includes(given)) { result == old conditions }
+  claim if (old conditions).all(given => given.group_kind() != kind) { result == old conditions }
 
-  if not conditions.any(condition => kind.includes(condition)) { return conditions }
+  if conditions.all(condition => condition.group_kind() != kind) { return conditions }
 
   var parts = List<Condition>()
   for condition in take conditions {
+    is_merged = condition.group_kind() == kind and (parts.is_empty() or not is_full(condition))
     match take condition {
-      :any_of(inner) if kind == :any_of and can_join(kind, parts, inner) => join(edit parts, inner)
-      :all_of(inner) if kind == :all_of and can_join(kind, parts, inner) => join(edit parts, inner)
+      :any_of(inner) | :all_of(inner) if is_merged => join(edit parts, inner)
       other => parts.push(other)
     }
   }
@@ -61,13 +68,13 @@ fn merged(kind: GroupKind, take conditions: List<Condition>) -> List<Condition> 
   parts
 }
 
-fn can_join(kind: GroupKind, front: [Condition], back: [Condition]) -> Bool {
-  is_nested = back.last() is some(last) and kind.includes(last)
-  front.is_empty() or back.size < if is_nested { longest_moved_again } else { longest_moved }
-}
-
-fn GroupKind.includes(self, condition: Condition) -> Bool {
-  if self == :any_of { condition is :any_of(_) } else { condition is :all_of(_) }
+// Whether a group is too long to put more parts in front of. That moves all of its own, which takes
+// quadratic time if it's done again and again. So a full group becomes the last part of a new one,
+// its wrapper. A wrapper is full much sooner, since a long condition may need many of them.
+fn is_full(group: Condition) -> Bool {
+  :any_of(parts) | :all_of(parts) = group else return false
+  is_wrapper = parts.last() is some(last) and last.group_kind() == group.group_kind()
+  parts.size >= if is_wrapper { 1_000 } else { 20_000 }
 }
 
 // The longer list is the one that's kept, since it probably has room to spare.

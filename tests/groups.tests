@@ -1,10 +1,15 @@
 import matchmaker { Condition, Party, all_of, any_of, explain, partners, their }
 
-type Kind = any | all
+type Kind = any_of | all_of
 type Side = front | back
 
 fn Kind.group(self, take parts: List<Condition>) -> Condition {
-  if self == :any { any_of(parts) } else { all_of(parts) }
+  if self == :any_of { any_of(parts) } else { all_of(parts) }
+}
+
+// The group with just these parts, written as a case so that nothing is merged.
+fn Kind.written(self, take parts: List<Condition>) -> Condition {
+  if self == :any_of { :any_of(parts) } else { :all_of(parts) }
 }
 
 fn has(number: Int) -> Condition { their("{number}").is_present() }
@@ -23,7 +28,7 @@ test "however a group is grown, it's the single group of its parts, in order" (
     expected = if step.side == :front { parts + expected } else { expected + parts }
   }
 
-  expect whole == if kind == :any { :any_of(expected) } else { :all_of(expected) }
+  expect whole == kind.written(expected)
 }
 
 test "a grown condition prints like the single group, and is the same demand" {
@@ -65,6 +70,26 @@ test "a part that's put in front of a group joins it, until there are 20,000" {
   is_nested = any_of([parts[0], full]) == :any_of([parts[0], full])
   is_joined_at_end = any_of([full, parts[0]]) == :any_of(parts[1..] + [parts[0]])
   expect is_joined and is_nested and is_joined_at_end
+}
+
+test "a group that ends with one of its own kind takes parts in front until it has 1,000" {
+  (kind, last_kind, size) = (each(Kind.all), each(Kind.all), each(999, 1_000))
+  parts = List.filled_by(size - 1, has) + [last_kind.written([has(-1)])]
+  grown = kind.group([has(-2), kind.written(parts)])
+  is_expected = if size == 1_000 and last_kind == kind {
+    grown == kind.written([has(-2), kind.written(parts)])
+  } else {
+    grown == kind.written([has(-2)] + parts)
+  }
+
+  expect is_expected
+}
+
+test "a full group is merged if only empty groups are in front of it" {
+  kind = each(Kind.all)
+  full = kind.written(List.filled_by(20_000, has))
+  is_merged = kind.group([kind.group([]), full]) == full
+  expect is_merged
 }
 
 fn machine_on(host: Str) -> Party {
