@@ -14,7 +14,7 @@ pub fn place(queue: [Party], edit offers: [Party]) -> List<Placement> {
   claim result.size == queue.size and have_only_filled(offers, old offers)
   claim every turn, request in queue { is_settled(result[turn], request, old offers, offers) }
 
-  // Nobody is told to start a request on an offer that hasn't set aside just what it uses.
+  // If a request is told that it's placed or already placed, that offer holds exactly its uses.
   claim every turn, request in queue { is_safe_to_start(result[turn], request, offers) }
 
   var placements = List<Placement>()
@@ -26,9 +26,16 @@ pub fn place(queue: [Party], edit offers: [Party]) -> List<Placement> {
       is_settled(placements[earlier], queue[earlier], old offers, offers)
     }
 
+    invariant every earlier in 0..turn {
+      is_safe_to_start(placements[earlier], queue[earlier], offers)
+    }
+
     spec before = offers
     placements.push(place_request(request, edit offers))
     prove have_only_filled(offers, before)
+
+    // Filling an offer gains it no partner, so a request that had none at its turn still has none.
+    // Saying so steadies the proof of `is_settled`, which would otherwise have to search for it.
     prove every earlier in queue[..turn] {
       every index, offer in offers {
         if are_partners(earlier, offer) { are_partners(earlier, before[index]) }
@@ -168,7 +175,8 @@ pub spec fn has_only_filled(after: Party, before: Party) -> Bool {
     }
 }
 
-// Whether what a request was told is still true once the whole queue has been placed.
+// Whether a request is still where it was told, or still has no partner, once the whole queue has
+// been placed. The amounts that are held for it are left to `is_safe_to_start`.
 pub spec fn is_settled(
   placement: Placement,
   request: Party,
@@ -176,25 +184,24 @@ pub spec fn is_settled(
   after: [Party],
 ) -> Bool {
   match placement {
-    :already_placed(index) => index < after.size and has_set_aside(after[index], request)
-    :name_in_use(index) => index < after.size and after[index].stock.holds(request.name)
+    :already_placed(index) | :name_in_use(index) =>
+      index < after.size and after[index].stock.holds(request.name)
     :placed(found) => found.index < before.size
-      and found.index < after.size
       and are_partners(request, before[found.index])
-      and (after[found.index].stock.taken_by(request.name) is some(taken)
-        and identical(taken, request.usage))
-      and every index, offer in after {
-        index == found.index or not offer.stock.holds(request.name)
-      }
+      and every index, offer in after { offer.stock.holds(request.name) == (index == found.index) }
     :waiting | :unmatched => every offer in after { not are_partners(request, offer) }
   }
 }
 
+// Whether the offer that a request is said to be on holds exactly its uses. One that's already
+// placed may have stated them in another order, or with other amounts of 0.
 pub spec fn is_safe_to_start(placement: Placement, request: Party, offers: [Party]) -> Bool {
   match placement {
-    :already_placed(index) | :placed(Match { index, .. }) =>
-      index < offers.size and has_set_aside(offers[index], request)
-    else => true
+    :placed(found) => found.index < offers.size
+      and offers[found.index].stock.taken_by(request.name) is some(taken)
+      and identical(taken, request.usage)
+    :already_placed(index) => index < offers.size and has_set_aside(offers[index], request)
+    :name_in_use(_) | :waiting | :unmatched => true
   }
 }
 
