@@ -1,33 +1,14 @@
 // Grows conditions one part at a time, and confirms that every call answers as it does for the
 // single group. test/on_node.sh also runs this on Node, whose stack is much smaller.
-import matchmaker { Condition, Match, Party, all_of, any_of, their }
+import matchmaker { Condition, Match, Party, their }
 import matchmaker { drop_demand, explain, partners, place }
+import ./confirming { confirm }
+import ./growing { Growth, Kind, grown }
 
-type Kind = allowed | refused
-type Growth = all_at_once | at_end | in_front | at_both_ends
-
-fn Kind.part(self, number: Int) -> Condition {
+// An `any_of` lists the hosts that are allowed, and an `all_of` those that are refused.
+fn host_part(kind: Kind, number: Int) -> Condition {
   host = "h{number}"
-  if self == :allowed { their("host").equals(host) } else { their("host").differs_from(host) }
-}
-
-fn Kind.group(self, take parts: List<Condition>) -> Condition {
-  if self == :allowed { any_of(parts) } else { all_of(parts) }
-}
-
-fn Kind.condition(self, growth: Growth, size: Int) -> Condition {
-  if growth == :all_at_once { return @group(List.filled_by(size, number => @part(number))) }
-
-  var whole = @part(0)
-  for number in 1..size {
-    if growth == :in_front or (growth == :at_both_ends and number % 2 == 0) {
-      whole = @group([@part(number), whole])
-    } else {
-      whole = @group([whole, @part(number)])
-    }
-  }
-
-  whole
+  if kind == :any_of { their("host").equals(host) } else { their("host").differs_from(host) }
 }
 
 // These have the first host, the last, another and none.
@@ -35,10 +16,6 @@ fn four_machines(size: Int) -> List<Party> {
   var machines = List.filled(4, Party("machine"))
   for index, host in [Text("h0"), "h{size - 1}", "other"] { machines[index].set("host", host) }
   machines
-}
-
-fn confirm<T: Equal + Shown>(what: Str, actual: T, expected: T) {
-  if actual != expected { panic("{what}: expected {expected}, but got {actual}") }
 }
 
 fn positions(matches: [Match]) -> List<Int> { matches.map(found => Int(found.index)) }
@@ -93,10 +70,10 @@ fn confirm_candidates_need(condition: Condition) {
 
 fn confirm_each_growth(size: Int) {
   for kind in Kind.all {
-    accepted: List<Int> = if kind == :allowed { [0, 1] } else { [2] }
-    for growth in Growth.all {
-      Console.print("{size} {kind} hosts, {growth}")
-      condition = kind.condition(growth, size)
+    accepted: List<Int> = if kind == :any_of { [0, 1] } else { [2] }
+    for growth in [Growth.all_at_once, :at_end, :in_front, :at_both_ends] {
+      Console.print("{kind} {size} hosts, {growth}")
+      condition = grown(kind, growth, size, number => host_part(kind, number))
       confirm_need(condition, size, accepted)
       confirm_preference(condition, size, accepted)
       confirm_candidates_need(condition)

@@ -1,6 +1,7 @@
 // Matches and explains a pool in which every machine has a condition of its own, which would take
 // far too long if either job were quadratic.
 import matchmaker { Party, any_of, drop_demand, explain, my, partners, their }
+import ./confirming { confirm }
 
 const pool_size = 200_000
 
@@ -11,10 +12,6 @@ fn machine(number: Int) -> Party {
   party.set("load", F64(number % 100) / 100.0)
   party.need(any_of([their("owner").equals(number), their("is_urgent").equals(true)]))
   party
-}
-
-fn confirm(what: Str, actual: Int, expected: Int) {
-  if actual != expected { panic("{what}: expected {expected}, but got {actual}") }
 }
 
 fn main() {

@@ -1,15 +1,11 @@
 import matchmaker { Condition, Party, all_of, any_of, explain, partners, their }
+import /test/growing { Kind, grown }
 
-type Kind = any_of | all_of
 type Side = front | back
 
-fn Kind.group(self, take parts: List<Condition>) -> Condition {
-  if self == :any_of { any_of(parts) } else { all_of(parts) }
-}
-
 // The group with just these parts, written as a case so that nothing is merged.
-fn Kind.written(self, take parts: List<Condition>) -> Condition {
-  if self == :any_of { :any_of(parts) } else { :all_of(parts) }
+fn as_written(kind: Kind, take parts: List<Condition>) -> Condition {
+  if kind == :any_of { :any_of(parts) } else { :all_of(parts) }
 }
 
 fn has(number: Int) -> Condition { their("{number}").is_present() }
@@ -28,15 +24,15 @@ test "however a group is grown, it's the single group of its parts, in order" (
     expected = if step.side == :front { parts + expected } else { expected + parts }
   }
 
-  expect whole == kind.written(expected)
+  expect whole == as_written(kind, expected)
 }
 
 test "a grown condition prints like the single group, and is the same demand" {
-  grown = any_of([has(1), any_of([any_of([has(2)]), has(3)])])
-  expect "{grown}" == "any of (1 is present, 2 is present, 3 is present)"
+  whole = any_of([has(1), any_of([any_of([has(2)]), has(3)])])
+  expect "{whole}" == "any of (1 is present, 2 is present, 3 is present)"
 
   var job = Party("job")
-  job.need(grown)
+  job.need(whole)
   job.need(any_of([has(1), has(2), has(3)]))
   expect explain(job, []).findings.size == 1
 }
@@ -74,12 +70,12 @@ test "a part that's put in front of a group joins it, until there are 20,000" {
 
 test "a group that ends with one of its own kind takes parts in front until it has 1,000" {
   (kind, last_kind, size) = (each(Kind.all), each(Kind.all), each(999, 1_000))
-  parts = List.filled_by(size - 1, has) + [last_kind.written([has(-1)])]
-  grown = kind.group([has(-2), kind.written(parts)])
+  parts = List.filled_by(size - 1, has) + [as_written(last_kind, [has(-1)])]
+  whole = kind.group([has(-2), as_written(kind, parts)])
   is_expected = if size == 1_000 and last_kind == kind {
-    grown == kind.written([has(-2), kind.written(parts)])
+    whole == as_written(kind, [has(-2), as_written(kind, parts)])
   } else {
-    grown == kind.written([has(-2)] + parts)
+    whole == as_written(kind, [has(-2)] + parts)
   }
 
   expect is_expected
@@ -87,7 +83,7 @@ test "a group that ends with one of its own kind takes parts in front until it h
 
 test "a full group is merged if only empty groups are in front of it" {
   kind = each(Kind.all)
-  full = kind.written(List.filled_by(20_000, has))
+  full = as_written(kind, List.filled_by(20_000, has))
   is_merged = kind.group([kind.group([]), full]) == full
   expect is_merged
 }
@@ -99,18 +95,12 @@ fn machine_on(host: Str) -> Party {
 }
 
 test "growing in front starts a second group past 20,000 parts, and a third at 21,000" {
-  var whole = their("host").equals("h0"), size = 1
-  for (wanted, group_count) in [(20_000, 1), (20_001, 2), (20_999, 2), (21_000, 3)] {
-    while size < wanted {
-      whole = any_of([their("host").equals("h{size}"), whole])
-      size += 1
-    }
+  (size, group_count) = each((20_000, 1), (20_001, 2), (20_999, 2), (21_000, 3))
+  whole = grown(:any_of, :in_front, size, number => their("host").equals("h{number}"))
+  expect "{whole}".count("any of") == group_count
 
-    expect "{whole}".count("any of") == group_count
-
-    var job = Party("job")
-    job.need(whole)
-    machines = [machine_on("h0"), machine_on("h{size - 1}"), machine_on("other")]
-    expect partners(job, machines).map(found => Int(found.index)) == [0, 1]
-  }
+  var job = Party("job")
+  job.need(whole)
+  machines = [machine_on("h0"), machine_on("h{size - 1}"), machine_on("other")]
+  expect partners(job, machines).map(found => Int(found.index)) == [0, 1]
 }
