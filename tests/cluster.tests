@@ -1,17 +1,30 @@
-// Jobs and machines for the other tests.
-import matchmaker { Party, my, their }
+// Jobs, machines and other helpers that several test files share.
+import matchmaker { Attributes, Condition, Party, ToValue, my, partners, their }
+
+pub fn enough_memory() -> Condition { their("memory_gb").at_least(my("memory_gb")) }
 
 pub fn job(team: Str, memory_gb: Int) -> Party {
   var party = Party("job")
   party.set("team", team)
   party.set("memory_gb", memory_gb)
-  party.need(their("memory_gb").at_least(my("memory_gb")))
+  party.need(enough_memory())
   party
 }
 
-pub fn machine(memory_gb: Int) -> Party {
+// A party that has just this one attribute.
+pub fn having(name: Str, value: any ToValue) -> Party {
   var party = Party("machine")
-  party.set("memory_gb", memory_gb)
+  party.set(name, value)
+  party
+}
+
+pub fn only(name: Str, value: any ToValue) -> Attributes { having(name, value).attributes }
+
+pub fn machine(memory_gb: Int) -> Party { having("memory_gb", memory_gb) }
+
+pub fn machine_for(team: Str, memory_gb: Int) -> Party {
+  var party = machine(memory_gb)
+  party.need(their("team").equals(team))
   party
 }
 
@@ -27,8 +40,6 @@ pub fn using(name: Str, memory_gb: Int) -> Party {
   party
 }
 
-pub fn machine_for(team: Str, memory_gb: Int) -> Party {
-  var party = machine(memory_gb)
-  party.need(their("team").equals(team))
-  party
+pub fn partner_indexes(asker: Party, candidates: [Party]) -> List<Int> {
+  partners(asker, candidates).map(found => Int(found.index))
 }

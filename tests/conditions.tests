@@ -1,10 +1,11 @@
-import matchmaker { Attributes, Comparison, Condition, Operator, ToValue, Value }
+import matchmaker { Comparison, Condition, Operator, ToValue, Value }
 import matchmaker { all_of, any_of, my, their }
-
-fn only_x(value: any ToValue) -> Attributes { Map.of_pairs([(Text("x"), value.to_value())]) }
+import ./cluster { only }
 
 // Whether a party whose x has this value meets the condition.
-fn meets(value: any ToValue, condition: Condition) -> Bool { condition.holds(Map(), only_x(value)) }
+fn meets(value: any ToValue, condition: Condition) -> Bool {
+  condition.holds(Map(), only("x", value))
+}
 
 test "numbers are compared by value" (a: i8, b: i8) {
   limit = F64(b)
@@ -93,15 +94,16 @@ test "NaN doesn't even differ from a number" {
 
 test "a missing attribute satisfies no comparison" (operator: Operator, value: Value) {
   fixed = Condition.compare(Comparison { attribute: "x", operator, operand: :value(value) })
-  expect not fixed.holds(only_x(value), Map())
+  expect not fixed.holds(only("x", value), Map())
 
   relative = Condition.compare(Comparison { attribute: "x", operator, operand: my("x") })
-  expect not relative.holds(only_x(value), Map()) and not relative.holds(Map(), only_x(value))
+  expect not relative.holds(only("x", value), Map()) and not relative.holds(Map(), only("x", value))
 }
 
 test "my attribute is read from my side, and theirs from theirs" {
   condition = their("x").above(my("x"))
-  expect condition.holds(only_x(1), only_x(2)) and not condition.holds(only_x(2), only_x(1))
+  expect condition.holds(only("x", 1), only("x", 2))
+    and not condition.holds(only("x", 2), only("x", 1))
 }
 
 test "an attribute can be required to be present or absent" {

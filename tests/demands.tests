@@ -1,6 +1,6 @@
-import matchmaker { Demand, Finding, Party, drop_demand, explain, is_match, my, partners, their }
+import matchmaker { Demand, Finding, Party, drop_demand, explain, is_match, my, their }
 import matchmaker { unmet_demands }
-import ./cluster { job, machine, machine_for }
+import ./cluster { enough_memory, having, job, machine, machine_for, partner_indexes }
 
 // A job and a machine that are kept apart by one demand of each kind.
 fn mismatched_pair() -> (Party, Party) {
@@ -12,7 +12,7 @@ fn mismatched_pair() -> (Party, Party) {
 
 fn demands_between_them() -> List<Demand> {
   [
-    :my_condition(their("memory_gb").at_least(my("memory_gb"))),
+    :my_condition(enough_memory()),
     :their_condition(their("team").equals("speech")),
     :my_mark("untrusted"),
     :their_mark("preemptible"),
@@ -73,7 +73,7 @@ test "a condition that both sides make is two demands" {
 
 test "dropping a demand changes nothing else about either side" {
   var (request, offer) = mismatched_pair()
-  request.prefer(their("memory_gb").at_least(my("memory_gb")), 3)
+  request.prefer(enough_memory(), 3)
   offer.prefer(their("team").equals("speech"), 4)
   offer.set("rack", 7)
 
@@ -111,10 +111,6 @@ test "after a condition is dropped, the others are still reported in the order t
     == [Demand.my_condition(b), :my_condition(c), :their_condition(b), :their_condition(c)]
 }
 
-fn partner_indexes(asker: Party, candidates: [Party]) -> List<Int> {
-  partners(asker, candidates).map(found => Int(found.index))
-}
-
 fn untrusted_job() -> Party {
   var request = Party("job")
   request.mark("untrusted")
@@ -134,10 +130,10 @@ test "a machine that isn't gained keeps its protection from the next untrusted j
 }
 
 test "a machine that's too small keeps its condition, which shows in the next explanation" {
-  (enough_memory, speech) = (their("memory_gb").at_least(64), their("team").equals("speech"))
+  (large, speech) = (their("memory_gb").at_least(64), their("team").equals("speech"))
   var request = Party("job"), machines = [256, 32, 64].map(size => machine_for("speech", size))
   request.set("team", "vision")
-  request.need(enough_memory)
+  request.need(large)
   expect explain(request, machines).findings[0]
     == Finding { demand: :their_condition(speech), removed: 3, gain: 2 }
 
@@ -146,7 +142,7 @@ test "a machine that's too small keeps its condition, which shows in the next ex
   explanation = explain(request, machines)
   expect explanation.suggestions().is_empty()
   expect explanation.findings == [
-    Finding { demand: :my_condition(enough_memory), removed: 1, gain: 0 },
+    Finding { demand: :my_condition(large), removed: 1, gain: 0 },
     Finding { demand: :their_condition(speech), removed: 1, gain: 0 },
   ]
 }
@@ -166,15 +162,9 @@ test "a machine that drops a condition for one job is open to everyone" {
   expect is_match(request, machines[0]) and is_match(teamless, machines[0])
 }
 
-fn with_gpus(count: Int) -> Party {
-  var party = Party("")
-  party.set("gpus", count)
-  party
-}
-
 test "a machine that's already a partner keeps its condition" {
   fits = their("gpus").at_most(my("gpus"))
-  var request = with_gpus(4), machines = [with_gpus(2), with_gpus(8)]
+  var request = having("gpus", 4), machines = [having("gpus", 2), having("gpus", 8)]
   for edit offer in machines { offer.need(fits) }
   expect partner_indexes(request, machines) == [1]
   expect explain(request, machines).findings
@@ -182,7 +172,7 @@ test "a machine that's already a partner keeps its condition" {
 
   drop_demand(:their_condition(fits), edit request, edit machines)
   expect partner_indexes(request, machines) == [0, 1] and machines[1].conditions.has(fits)
-  expect partner_indexes(with_gpus(16), machines) == [0]
+  expect partner_indexes(having("gpus", 16), machines) == [0]
 }
 
 test "with no gain the candidates don't give way, but the asker does" {

@@ -1,7 +1,5 @@
-import matchmaker { Condition, Demand, Finding, Party, drop_demand, explain, my, partners, their }
-import ./cluster { job, machine, machine_for }
-
-fn enough_memory() -> Condition { their("memory_gb").at_least(my("memory_gb")) }
+import matchmaker { Demand, Finding, Party, drop_demand, explain, partners, their }
+import ./cluster { enough_memory, job, machine, machine_for }
 
 test "a candidate counts under every demand that it fails, and as a gain only if that's one" {
   var marked = machine(64)

@@ -1,4 +1,5 @@
-import matchmaker { Condition, Party, all_of, any_of, explain, partners, their }
+import matchmaker { Condition, Party, all_of, any_of, explain, their }
+import ./cluster { having, partner_indexes }
 import /test/growing { Kind, grown }
 
 type Side = front | back
@@ -88,12 +89,6 @@ test "a full group is merged if only empty groups are in front of it" {
   expect is_merged
 }
 
-fn machine_on(host: Str) -> Party {
-  var party = Party("machine")
-  party.set("host", host)
-  party
-}
-
 test "growing in front starts a second group past 20,000 parts, and a third at 21,000" {
   (size, group_count) = each((20_000, 1), (20_001, 2), (20_999, 2), (21_000, 3))
   whole = grown(:any_of, :in_front, size, number => their("host").equals("h{number}"))
@@ -101,6 +96,6 @@ test "growing in front starts a second group past 20,000 parts, and a third at 2
 
   var job = Party("job")
   job.need(whole)
-  machines = [machine_on("h0"), machine_on("h{size - 1}"), machine_on("other")]
-  expect partners(job, machines).map(found => Int(found.index)) == [0, 1]
+  machines = [having("host", "h0"), having("host", "h{size - 1}"), having("host", "other")]
+  expect partner_indexes(job, machines) == [0, 1]
 }

@@ -1,7 +1,8 @@
 // Compares the package with a plain model that's written from the spec. The world is small, so that
 // generated parties often share attributes, conditions and marks.
 import matchmaker { Condition, Demand, Finding, Operator, Party }
-import matchmaker { all_of, any_of, drop_demand, explain, find, my, partners, their }
+import matchmaker { all_of, any_of, drop_demand, explain, find, my, their }
+import ./cluster { partner_indexes }
 import ./samples { Sample, written }
 
 type Level = Int where 0 <= it <= 2
@@ -256,7 +257,7 @@ test "dropping a demand gains what was reported, and loses nobody" (drawn: World
   for finding in explain(asker.party(), candidates).findings {
     var relaxed_asker = asker.party(), relaxed = copy candidates
     drop_demand(finding.demand, edit relaxed_asker, edit relaxed)
-    after = partners(relaxed_asker, relaxed).map(found => Int(found.index))
+    after = partner_indexes(relaxed_asker, relaxed)
     expect after.size == before.size + finding.gain
     expect after.filter(index => before.has(index)) == before
   }

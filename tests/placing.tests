@@ -2,8 +2,8 @@ import matchmaker { Finding, Match, Party, Placement }
 import matchmaker { drop_demand, explain, place, release, their }
 import ./cluster { stocked, using }
 
-fn oak_and_elm() -> List<Party> {
-  var oak = stocked("oak", 128), elm = stocked("elm", 64)
+fn oak_and_elm(oak_gb: Int = 128, elm_gb: Int = 64) -> List<Party> {
+  var oak = stocked("oak", oak_gb), elm = stocked("elm", elm_gb)
   oak.set_stock("gpus", 2)
   oak.set("zone", "east")
   elm.set("zone", "west")
@@ -205,14 +205,8 @@ test "a job isn't told that it's placed where less was set aside for it" {
   expect place([using("train", each(512, 500))], edit offers) == [Placement.name_in_use(0)]
 }
 
-fn small_oak_and_large_elm() -> List<Party> {
-  var oak = stocked("oak", 64)
-  oak.set_stock("gpus", 2)
-  [oak, stocked("elm", 1_024)]
-}
-
 test "a job whose name is in use takes nothing and holds up nobody, until the name is released" {
-  var offers = small_oak_and_large_elm()
+  var offers = oak_and_elm(oak_gb: 64, elm_gb: 1_024)
   queue = [8, 512, 4, 8].map(amount => using("train", amount)) + [using("index", 56)]
   expect place(queue, edit offers)
     == [placed_on(0), :name_in_use(0), :name_in_use(0), :already_placed(0), placed_on(0)]
@@ -222,37 +216,35 @@ test "a job whose name is in use takes nothing and holds up nobody, until the na
   expect place([queue[1]], edit offers) == [placed_on(1)]
 }
 
-fn stating(name: Str, usage: [(Str, Int)]) -> Party {
-  var party = Party(name)
-  for (resource, amount) in usage { party.use(resource, amount) }
-  party
-}
-
 test "only the amounts decide whether a job is already placed, however they're stated" {
-  var offers = small_oak_and_large_elm()
-  first = [stating("a", [("memory_gb", 8), ("gpus", 1)]), using("b", 8)]
+  var offers = oak_and_elm(oak_gb: 64, elm_gb: 1_024)
+  var first = [using("a", 8), using("b", 8)]
+  first[0].use("gpus", 1)
   expect place(first, edit offers) == [placed_on(0), placed_on(0)]
   offers[0].mark("draining")
 
-  same = [
-    stating("a", [("gpus", 1), ("memory_gb", 8), ("disks", 0)]),
-    stating("b", [("memory_gb", 8), ("gpus", 0)]),
-  ]
+  var same = [Party("a"), using("b", 8)]
+  for (resource, amount) in [("gpus", 1), ("memory_gb", 8), ("disks", 0)] {
+    same[0].use(resource, amount)
+  }
+
+  same[1].use("gpus", 0)
   expect place(same, edit offers) == [Placement.already_placed(0), :already_placed(0)]
 
-  different = [using("a", 8), stating("b", [("memory_gb", 8), ("gpus", 1)])]
+  var different = [using("a", 8), using("b", 8)]
+  different[1].use("gpus", 1)
   expect place(different, edit offers) == [Placement.name_in_use(0), :name_in_use(0)]
   expect memory_left(offers) == [48, 1_024] and offers[0].stock.left("gpus") == 1
 }
 
 test "a job that took 0 of something is already placed if it no longer states that" {
-  var offers = small_oak_and_large_elm()
-  expect place([stating("a", [("disks", 0)]), Party("a")], edit offers)
-    == [placed_on(0), :already_placed(0)]
+  var offers = oak_and_elm(oak_gb: 64, elm_gb: 1_024), queue = [Party("a"), Party("a")]
+  queue[0].use("disks", 0)
+  expect place(queue, edit offers) == [placed_on(0), :already_placed(0)]
 }
 
 test "if several offers hold a name, the first decides" {
-  var offers = small_oak_and_large_elm()
+  var offers = oak_and_elm(oak_gb: 64, elm_gb: 1_024)
   queue = [using("x", 8), using("x", 16)]
   _ = place(queue[..1], edit offers[..1])
   _ = place(queue[1..], edit offers[1..])

@@ -1,9 +1,5 @@
 import matchmaker { Match, Party, partners, their }
-import ./cluster { job, machine, machine_for }
-
-fn ranked(asker: Party, candidates: [Party]) -> List<Int> {
-  partners(asker, candidates).map(found => Int(found.index))
-}
+import ./cluster { job, machine, machine_for, partner_indexes }
 
 test "partners are listed by the total weight of the preferences that they meet" {
   var request = job("vision", 8)
@@ -31,7 +27,8 @@ test "a tie goes to the partner that prefers the asker, and then to the earlier 
   var request = job("vision", 8), keen = machine(8)
   request.prefer(their("memory_gb").above(8))
   keen.prefer(their("team").equals("vision"), 1000)
-  expect ranked(request, [machine(8), keen, machine(8), machine(9), keen]) == [3, 1, 4, 0, 2]
+  expect partner_indexes(request, [machine(8), keen, machine(8), machine(9), keen])
+    == [3, 1, 4, 0, 2]
 }
 
 test "no preference outweighs a requirement" {
@@ -39,7 +36,8 @@ test "no preference outweighs a requirement" {
   request.prefer(their("memory_gb").differs_from(8), Int.max_value())
   request.prefer(their("memory_gb").equals(8), Int.min_value())
   marked.mark("preemptible")
-  expect ranked(request, [machine(4), machine_for("speech", 99), marked, machine(8)]) == [3]
+  expect partner_indexes(request, [machine(4), machine_for("speech", 99), marked, machine(8)])
+    == [3]
 }
 
 test "a preference about a missing attribute counts for nothing" {
@@ -57,15 +55,15 @@ test "the largest weights add up exactly" {
 
 test "an offer can ask about requests" {
   jobs = [job("speech", 8), job("vision", 8), job("vision", 99)]
-  expect ranked(machine_for("vision", 16), jobs) == [1]
+  expect partner_indexes(machine_for("vision", 16), jobs) == [1]
 }
 
 expect partners(job("vision", 8), []).is_empty()
 
 test "an asker among its own candidates is treated like any other" {
   var request = job("vision", 8)
-  expect ranked(request, [machine(4), request]) == [1]
+  expect partner_indexes(request, [machine(4), request]) == [1]
 
   request.mark("untrusted")
-  expect ranked(request, [machine(4), request]).is_empty()
+  expect partner_indexes(request, [machine(4), request]).is_empty()
 }

@@ -1,6 +1,6 @@
 import matchmaker { AmountError, Demand, Finding, Party }
 import matchmaker { drop_demand, explain, is_match, partners, their, unmet_demands }
-import ./cluster { stocked, using }
+import ./cluster { partner_indexes, stocked, using }
 
 test "an amount is 0 until it's stated, and stating it again replaces it" {
   amount = each(0, 64, Int.max_value())
@@ -56,7 +56,7 @@ test "conditions and preferences don't see resources" {
 
 test "the candidates' uses of one resource are one demand, whatever the amounts" {
   (oak, jobs) = (stocked("oak", 128), [128, 129, 300].map(amount => using("job", amount)))
-  expect partners(oak, jobs).map(found => Int(found.index)) == [0]
+  expect partner_indexes(oak, jobs) == [0]
 
   findings = explain(oak, jobs).findings
   expect findings == [Finding { demand: :their_use("memory_gb"), removed: 2, gain: 0 }]

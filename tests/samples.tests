@@ -1,6 +1,7 @@
 // A small world of attribute values, with a plain model of each comparison that's written from
 // README.md. It shares nothing with the package but the names of the operators.
-import matchmaker { Attributes, Condition, Operand, Operator, ToValue, Value, my, their }
+import matchmaker { Condition, Operand, Operator, ToValue, Value, my, their }
+import ./cluster { only }
 
 type Kind = number | nan | text | flag
 
@@ -101,17 +102,15 @@ fn every_sample() -> List<Sample> {
   samples
 }
 
-fn only(name: Str, sample: Sample) -> Attributes { Map.of_pairs([(Text(name), sample.value())]) }
-
 test "every operator gives the model's answer for every two samples" {
   operator = each(Operator.all)
   samples = every_sample()
   relative = written("x", operator, my("y"))
   for wanted in samples {
     fixed = written("x", operator, :value(wanted.value()))
-    mine = only("y", wanted)
+    mine = only("y", wanted.value())
     passing = samples.filter(actual => actual.passes(operator, wanted))
-    expect samples.filter(actual => fixed.holds(Map(), only("x", actual))) == passing
-    expect samples.filter(actual => relative.holds(mine, only("x", actual))) == passing
+    expect samples.filter(actual => fixed.holds(Map(), only("x", actual.value()))) == passing
+    expect samples.filter(actual => relative.holds(mine, only("x", actual.value()))) == passing
   }
 }

@@ -23,7 +23,7 @@ fn yew() -> Party { machine(32) }
 
 fn of_five() -> Explanation { explain(vision_job(), [oak(), elm(), ash(), fir(), yew()]) }
 
-fn enough_memory() -> Demand { :my_condition(their("memory_gb").at_least(64)) }
+fn needs_64_gb() -> Demand { :my_condition(their("memory_gb").at_least(64)) }
 fn only_for(team: Str) -> Demand { :their_condition(their("team").equals(team)) }
 
 test "the findings that removed the most are kept, and the full explanation stays as it was" {
@@ -31,7 +31,7 @@ test "the findings that removed the most are kept, and the full explanation stay
   short = full.shortened(2)
   expect short.candidate_count == 5 and short.left_out == 2
   expect short.findings == [
-    Finding { demand: enough_memory(), removed: 4, gain: 1 },
+    Finding { demand: needs_64_gb(), removed: 4, gain: 1 },
     Finding { demand: only_for("speech"), removed: 2, gain: 1 },
   ]
   expect full.findings.size == 4 and full.left_out == 0 and full == of_five()
@@ -80,13 +80,13 @@ test "those that removed the most are kept even if a caller has rearranged the f
   var rearranged = of_five()
   rearranged.findings.reverse()
   expect rearranged.shortened(3).findings.map(finding => finding.demand)
-    == [enough_memory(), only_for("speech"), only_for("ads")]
+    == [needs_64_gb(), only_for("speech"), only_for("ads")]
 }
 
 test "a demand that's left out is still suggested, and gains what it says" {
   var request = vision_job(), machines = [elm(), fir(), preemptible(64)]
   short = explain(request, machines).shortened(1)
-  expect short.findings == [Finding { demand: enough_memory(), removed: 2, gain: 0 }]
+  expect short.findings == [Finding { demand: needs_64_gb(), removed: 2, gain: 0 }]
   expect short.left_out == 3
 
   suggestions = short.suggestions()
