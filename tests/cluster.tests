@@ -1,5 +1,6 @@
 // Jobs, machines and other helpers that several test files share.
-import matchmaker { Attributes, Condition, Party, ToValue, my, partners, their }
+import matchmaker { Attributes, Condition, Match, Party, Placement, ToValue }
+import matchmaker { my, partners, their }
 
 pub fn enough_memory() -> Condition { their("memory_gb").at_least(my("memory_gb")) }
 
@@ -42,4 +43,26 @@ pub fn using(name: Str, memory_gb: Int) -> Party {
 
 pub fn partner_indexes(asker: Party, candidates: [Party]) -> List<Int> {
   partners(asker, candidates).map(found => Int(found.index))
+}
+
+pub fn oak_and_elm(oak_gb: Int = 128, elm_gb: Int = 64) -> List<Party> {
+  var oak = stocked("oak", oak_gb), elm = stocked("elm", elm_gb)
+  oak.set_stock("gpus", 2)
+  oak.set("zone", "east")
+  elm.set("zone", "west")
+  [oak, elm]
+}
+
+pub fn five_jobs() -> List<Party> {
+  var a = using("a", 64)
+  a.use("gpus", 1)
+  [a, using("b", 96), using("c", 64), using("d", 64), using("e", 256)]
+}
+
+pub fn placed_on(index: Size, score: Int = 0, their_score: Int = 0) -> Placement {
+  :placed(Match { index, score, their_score })
+}
+
+pub fn memory_left(offers: [Party]) -> List<Int> {
+  offers.map(offer => Int(offer.stock.left("memory_gb")))
 }
