@@ -37,7 +37,7 @@ test "the findings that removed the most are kept, and the full explanation stay
   expect full.findings.size == 4 and full.left_out == 0 and full == of_five()
 }
 
-test "a tie at the cut goes to the earlier finding" {
+test "a tie at shortening's cut goes to the earlier finding" {
   ash_first = of_five().shortened(3)
   expect ash_first.findings.size == 3 and ash_first.left_out == 1
   expect ash_first.findings[2].demand == :their_mark("preemptible")
@@ -71,12 +71,12 @@ test "a limit of 0 leaves out every finding" {
   expect short.findings.is_empty() and short.left_out == 4
 }
 
-test "even a condition that had no candidate to remove" {
+test "a limit of 0 leaves out even a condition that had no candidate to remove" {
   short = explain(vision_job(), []).shortened(0)
   expect short.findings.is_empty() and short.left_out == 1
 }
 
-test "those that removed the most are kept even if a caller has rearranged the findings" {
+test "the findings that removed the most are kept even if a caller has rearranged them" {
   var rearranged = of_five()
   rearranged.findings.reverse()
   expect rearranged.shortened(3).findings.map(finding => finding.demand)
@@ -118,12 +118,12 @@ test "the printed findings are followed by how many are left out" {
 expect "{of_five().shortened(3)}".lines()[3..5]
   == ["  1  candidate's mark, not tolerated: preemptible", "  and 1 more"]
 
-test "with nothing left out, it prints as the full explanation does" {
+test "a shortened explanation with nothing left out prints as the full one does" {
   expect "{of_five().shortened(each(4, Int.max_value()))}" == "{of_five()}"
   expect "{explain(Party("job"), [yew()]).shortened(0)}" == "No demand removed a candidate."
 }
 
-test "with every finding left out, it doesn't say that no demand removed a candidate" {
+test "an explanation with every finding left out doesn't say that no demand removed a candidate" {
   expect "{explain(vision_job(), [elm(), ash(), fir()]).shortened(0)}" == """
     Candidates removed by each demand, out of 3:
       and 4 more
@@ -133,7 +133,7 @@ test "with every finding left out, it doesn't say that no demand removed a candi
 
 expect "{explain(vision_job(), []).shortened(0)}" == "There are no candidates."
 
-test "nor that no drop would help, when one that's left out would" {
+test "a shortened explanation doesn't say that no drop would help, when a left-out one would" {
   expect "{explain(vision_job(), [elm(), fir(), preemptible(64)]).shortened(1)}" == """
     Candidates removed by each demand, out of 3:
       2  asker's condition: memory_gb >= 64
@@ -143,7 +143,7 @@ test "nor that no drop would help, when one that's left out would" {
     """
 }
 
-test "the line for the rest begins with two spaces, however wide the counts are" {
+test "the line that counts the left-out findings begins with two spaces, however wide the counts are" {
   machines = List.filled_by(100_000, index => {
     var party = machine(32)
     party.need(their("hours").at_most(index + 1))
