@@ -10,3 +10,6 @@ test "values of different kinds are incomparable, and so are lists" {
   expect relation(1, "1") == :incomparable and relation(1, true) == :incomparable
   expect relation(["a"], "a") == :incomparable and relation(["a"], ["a"]) == :incomparable
 }
+
+// This only compiles inside the package. A program that adds it can't print a Party.
+expect "{Party { name: "oak" }}".starts_with(`Party { name: "oak", `)

@@ -3,7 +3,8 @@ part of matchmaker
 
 // A request or an offer. One type serves for both, so that either can ask.
 pub data Party {
-  // Matching ignores this, so it needn't be unique. An offer holds a placed request by its name.
+  // Matching ignores this. But an offer holds a placed request by its name, so different requests
+  // need different names.
   name: Text,
   attributes: Attributes = Map(),
   conditions: Set<Condition> = Set(),

@@ -118,7 +118,7 @@ internal fn Stock.release(edit self, name: Str) -> Bool {
   true
 }
 
-// Without this, a Party couldn't be printed.
+// This lets a caller print a stock, with its names quoted as text values are.
 pub Stock is Shown {
   fn text(self) -> Text {
     totals = shown_map(@supplies, supply => "{supply.total}")

@@ -1,5 +1,6 @@
-// Runs generated steps on the package and on a plain model that's written from the ticket. The
-// model keeps a list of what's held, and adds it up whenever it needs to know what's left.
+// Runs generated steps on the package and on a plain model of the rules that README.md gives
+// under "Placing a queue". The model keeps a list of what's held, and adds it up whenever it needs
+// to know what's left.
 import matchmaker { Finding, Match, Party, Placement }
 import matchmaker { drop_demand, explain, partners, place, release, their }
 

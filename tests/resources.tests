@@ -33,8 +33,8 @@ expect "{AmountError.negative("memory gb")}" == `an amount of "memory gb" can't 
 expect "{AmountError.below_held("gpus", 2)}"
   == "the stock of gpus can't be less than the 2 that's held"
 
-// A caller can still write a party as a record, and print it.
-expect "{Party { name: "oak" }}".starts_with(`Party { name: "oak", `)
+// A caller can write a party as a record.
+expect Party { name: "oak" } == Party("oak")
 
 test "a pair matches only if each has room for all that the other uses, whichever asks" {
   (memory_gb, watts) = (each(64, 65), each(10, 11))
