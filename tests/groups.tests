@@ -1,8 +1,13 @@
 import matchmaker { Condition, Party, all_of, any_of, explain, their }
 import ./cluster { having, partner_indexes }
-import /test/growing { Kind, grown }
 
+// `stet add` copies tests/ without test/, so this file can't share test/growing.stet.
+type Kind = any_of | all_of
 type Side = front | back
+
+fn Kind.group(self, take parts: List<Condition>) -> Condition {
+  if self == :any_of { any_of(parts) } else { all_of(parts) }
+}
 
 // The group with just these parts, written as a case so that nothing is merged.
 fn as_written(kind: Kind, take parts: List<Condition>) -> Condition {
@@ -91,7 +96,8 @@ test "a full group is merged if only empty groups are in front of it" {
 
 test "growing in front starts a second group past 20,000 parts, and a third at 21,000" {
   (size, group_count) = each((20_000, 1), (20_001, 2), (20_999, 2), (21_000, 3))
-  whole = grown(:any_of, :in_front, size, number => their("host").equals("h{number}"))
+  var whole = their("host").equals("h0")
+  for number in 1..size { whole = any_of([their("host").equals("h{number}"), whole]) }
   expect "{whole}".count("any of") == group_count
 
   var job = Party("job")
