@@ -1,8 +1,20 @@
 # matchmaker
-A Stet package that matches requests with offers when both sides have demands. A job needs a machine with enough memory, while the machine accepts only jobs from certain teams. It lists the mutually acceptable partners in order of preference. When there are none, it shows how many candidates each demand removed, and which single demand could be dropped to gain some. It can also place a queue of requests on offers that fill up.
+This is a Stet package for programs that pair requests with offers when both sides have demands, such as a scheduler. A job needs a machine with enough memory, while the machine accepts only jobs from certain teams.
 
-## Using it
-Add it to your project with `stet add PATH/TO/THIS/FOLDER local/matchmaker`. It does no input or output, so it needs no grants.
+The package lists the mutually acceptable partners in order of preference. When there are none, it shows how many candidates each demand removed, and which single demand could be dropped to gain some. It can also place a queue of requests on offers that fill up.
+
+This page has [a first program](#a-first-program), [a guide](#guide), [the limits](#limits), [what's proved](#whats-proved) and [what's only tested](#whats-only-tested).
+
+## A first program
+Make a project, and add the package to it. The package does no input or output, so it needs no grants.
+
+```sh
+stet new scheduler tool empty
+cd scheduler
+stet add PATH/TO/THIS/FOLDER local/matchmaker
+```
+
+Put this program in src/main.stet, and run it with `stet run src/main.stet`. It looks for a machine for a job, and prints why there is none.
 
 ```stet
 import local/matchmaker { Party, find, my, their }
@@ -37,8 +49,9 @@ Candidates removed by each demand, out of 2:
 Partners gained by dropping one demand:
   1  candidate's condition: team is one of ["speech", "search"]
 ```
-Elm is both too small and marked, so no single change would gain it. demo/main.stet goes on to follow a suggestion and ask again.
+Elm is both too small and marked, so no single change would gain it. To see a job follow a suggestion and ask again, run `stet run demo/main.stet` in this package's folder.
 
+## Guide
 ### Describing a party
 Requests and offers are both a `Party`, so either can ask.
 
@@ -52,7 +65,7 @@ Requests and offers are both a `Party`, so either can ask.
 | `set_stock(resource, amount)` | States how much of a resource it has in all, including what it holds. |
 | `use(resource, amount)` | States how much of a partner's resource it uses. Every partner has to have that much left. |
 
-An amount is from 0 to 2^63 − 1. It's 0 until it's stated, and stating it again replaces it. Both calls fail with the `AmountError` `:negative(resource)` for a negative amount, and `set_stock` fails with `:below_held(resource, held)` for less than is held. A call that fails changes nothing. Resources aren't attributes, so conditions and preferences don't see them.
+An amount is 0 until it's stated, and stating it again replaces it. Both calls fail with the `AmountError` `:negative(resource)` for a negative amount, and `set_stock` fails with `:below_held(resource, held)` for less than is held. A call that fails changes nothing. Resources aren't attributes, so conditions and preferences don't see them.
 
 A condition starts with `their("name")`, and compares that attribute with a value, or with one of your own as `my("name")`.
 
@@ -68,7 +81,7 @@ A value of another kind doesn't compile, as in `at_least("2.1")` or `includes(["
 
 `any_of([…])` and `all_of([…])` combine conditions into one. Give separate needs to separate calls of `need`, so that they're explained separately.
 
-A group takes in the parts of a group of its own kind. So you can grow one at either end, as in `allowed = any_of([allowed, next])`, and it prints like the single group and is the same demand. Past 20,000 parts, those that are added in front go into further groups around it, which match just the same. Adding 20,000 parts took about 3 ms at the end, and 0.3 s in front. Adding 300,000 in front took 0.5 s.
+A group takes in the parts of a group of its own kind, in their order. So you can grow one at either end, as in `allowed = any_of([allowed, next])`, and it prints like the single group and is the same demand, up to the size given under [Limits](#size-and-speed).
 
 A missing attribute satisfies no comparison, not even `differs_from`, and nor does a value of the wrong kind, such as `"64"` for `64`. A list isn't an item, so to need several items, write an `includes` for each. To let one be missing, write `any_of([their("zone").is_absent(), their("zone").differs_from("east")])`.
 
@@ -83,15 +96,13 @@ A missing attribute satisfies no comparison, not even `differs_from`, and nor do
 | `drop_demand(demand, edit asker, edit candidates)` | Drops a condition from the side that makes it, or has the other side tolerate a mark. A candidate only changes if that makes it a new partner. |
 | `is_match(a, b)`, `unmet_demands(asker, candidate)` | Whether one pair matches, and what keeps it apart. |
 
-A *demand* is a condition, a mark or a use that finds no room, on either side. A candidate counts as removed by every demand that it fails. One that several candidates make is a single demand, and so are their uses of one resource, whatever the amounts.
+A *demand* is a condition, a mark or a use that finds no room, on either side. Any condition or mark can be suggested. A candidate counts as removed by every demand that it fails, so the counts can add up to more than the number of candidates. A demand that several candidates make is a single one, and so are their uses of one resource, whatever the amounts.
 
 A job can't just need less, so a use always has a gain of 0, and dropping it changes nothing. A candidate that it removes counts toward no other demand's gain.
 
-Dropping the asker's condition or a candidate's mark changes the asker, whatever the gain. Dropping a candidate's condition or the asker's mark changes just the candidates that this demand alone keeps from the asker, so as many change as the finding's `gain`. The others stay exactly as they were, and the demand may show again in a later explanation. So dropping never gains a candidate that would have to give way on two demands. Those that are gained stay changed for later askers too, so give `drop_demand` a copy of the candidates if you only want to see what would happen.
+Dropping the asker's condition or a candidate's mark changes the asker, whatever the gain. Dropping a candidate's condition or the asker's mark changes just the candidates that this demand alone keeps from the asker, so as many change as the finding's `gain`. The others stay exactly as they were, and the demand may show again in a later explanation.
 
-An asker that's among its own candidates is treated like any other, so it can be its own partner.
-
-Each call looks at every candidate. For a million that each had a condition of their own, matching took about 0.3 s and explaining about 1.4 s. A list in a condition is searched afresh for each candidate.
+An asker that's among its own candidates is treated like any other, so it can be its own partner, and then `find` gives no explanation.
 
 ### Shortening an explanation
 `shortened(limit)` keeps that many findings, or all of them if there are fewer. It keeps those that removed the most, and a tie at the cut goes to the earlier one. This is demo/status.stet:
@@ -129,12 +140,10 @@ Partners gained by dropping one demand:
 
 The result is an `Explanation` like any other, so it can be shortened again, and the one that you started from doesn't change. Its `left_out` says how many findings have been left out in all, and is 0 if it was never shortened. A negative limit fails with `NegativeLimit`.
 
-The limit doesn't cut the suggestions. A demand that would gain a partner is still suggested and printed when its finding is left out, as oak's is above, and `left_out_with_gain` holds those findings. So if many demands would each gain a partner, the printed text is still long. To show only the best few, use `suggestions().first_items(n)`.
-
-Shortening goes through all the findings, and took about 0.15 s for a million.
+The limit doesn't cut the suggestions. A demand that would gain a partner is still suggested and printed when its finding is left out, as oak's is above, and `left_out_with_gain` holds those findings.
 
 ### Placing a queue
-Matching reserves nothing. `place` does, and every later call sees what's left. This is demo/queue.stet:
+Matching reserves nothing, so one offer can be a partner of many requests. `place` does reserve, and every later call sees what's left. This is demo/queue.stet:
 
 ```stet
 import local/matchmaker { Party, explain, place, release }
@@ -195,7 +204,7 @@ oak has 32 GB left
 
 A request that isn't placed takes nothing, and doesn't hold up those behind it. Nothing is ever moved or evicted. Only the offers come to hold anything: a request needs room for what an offer uses, but its own stock isn't drawn on. Matching ignores names, so a placed request's own holding counts against it like any other.
 
-**Give different requests different names, and release a job before you place it with other uses.** Conditions and marks play no part in whether a request is already placed, since a running job stays put when its machine's rules change. So another job with the same name and the same uses can't be told from the first, and is told that it's already placed.
+**Give different requests different names, and release a job before you place it with other uses.** Conditions and marks play no part in whether a request is already placed, since a running job stays put when its machine's rules change.
 
 | Call | What it gives |
 |-|-|
@@ -204,49 +213,100 @@ A request that isn't placed takes nothing, and doesn't hold up those behind it. 
 | `offer.stock.taken_by(name)` | What that name took, as a Map from each resource to its amount, or none if it isn't held. |
 | `offer.stock.left(resource)`, `held(resource)`, `total(resource)` | How much is left, how much is held, and the whole stock. |
 
-Each request is matched against every offer. Placing 100,000 requests on one offer took about 20 ms, and placing 30,000 on 10,000 offers took about 16 s.
+### Printing
+You can print an explanation, a demand, a condition, a value, a stock or a failure. Wherever the package prints a name or text, it escapes each character that can't be seen, as in `"gpus\u200b"`. That includes the blank symbols U+2800, U+16FE4, U+1D159, U+13441 and U+13442.
+
+## Limits
+### Dropping and explaining
+- **A candidate that drops a condition for one asker is open to everyone.** If payroll needs `team` to equal "finance", and drops that for a vision job, it then accepts a party with no team at all. A mark that a candidate comes to tolerate stays tolerated too. Give `drop_demand` a copy of the candidates if you only want to see what would happen.
+- **Dropping never gains a candidate that would have to give way on two demands.** A candidate only changes if that one change makes it a partner.
+- **An explanation doesn't tell a missing or misspelled attribute from one that fails.** If you write `my("memory_bg")` by mistake, every candidate is counted under that condition, and you may be advised to drop it. A value of the wrong kind, such as the text "128", is counted in the same way.
+- **Lists in two orders are two demands.** `is_one_of(["speech", "ads"])` and `is_one_of(["ads", "speech"])` get a finding each. So a rule that removed many can look minor, and be left out by shortening.
+- **Text that only looks alike is different.** A "café" that ends with U+00E9 doesn't equal one that ends with "e" and U+0301. Neither is escaped, so they look the same in an explanation.
+- **A shortened explanation can still be long,** if many demands would each gain a partner. To show only the best few, use `suggestions().first_items(n)`.
+
+### Placing
+- **A large request can wait forever while small ones keep arriving,** even at the front of the queue. Nothing is set aside for a request that's waiting.
+- **An unmatched request isn't told which drop would let it wait for a busy offer.** A drop is only suggested if it gains a partner that has room now.
+- **Two requests with the same name and the same uses can't be told apart.** The second is told that it's already placed.
 
 ### Printing
-Wherever the package prints a name or text, as in an explanation, a condition or a stock, it escapes each character that can't be seen, as in `"gpus\u200b"`. That includes the blank symbols U+2800, U+16FE4, U+1D159, U+13441 and U+13442, but a font may draw still others blank. A name, List or Map that you print yourself, such as `party.name` or what `held_names` or `taken_by` returns, doesn't go through the package. To have a name escaped, print `Value.text(name)`.
+- A font may draw a character blank that the package doesn't escape.
+- A name, List or Map that you print yourself isn't escaped, such as `party.name` or what `held_names` or `taken_by` returns. To have a name escaped, print `Value.text(name)`.
+- A `Party`, a list of findings and the result of `find` can't be printed whole, so print their parts.
+
+### Size and speed
+- **An amount is from 0 to 2^63 − 1.** The counters in an explanation are checked for overflow at run time, and so is the arithmetic on a stock.
+- **Each call looks at every candidate,** and `place` matches each request against every offer. Shortening goes through all the findings.
+- **A long list is slow on a large pool,** since a list in a condition is searched afresh for each candidate.
+- **Preferences slow placing.** Two on each request made it about four times slower.
+- **A condition that's grown in front stays one group up to 20,000 parts.** Past that, the new parts go into further groups around it. It matches just the same, but it prints with those groups and is another demand. Growing at the end has no such limit, and is quicker.
+- **A condition or a list that's nested deeply enough runs out of stack, which panics.** In a native program, a condition 300,000 deep worked, and one 400,000 deep didn't. On Node, one 2,000 deep worked, and one 3,000 deep didn't. Growing a group by its own kind is safe, but alternating `any_of` with `all_of` nests it a level each time, and so does writing the cases `:any_of` and `:all_of` yourself.
+
+These times were measured in a native program, and yours will differ.
+
+| Job | About |
+|-|-|
+| Matching a million candidates that each have a condition of their own | 0.3 s |
+| Explaining that million | 1.4 s |
+| Shortening a million findings | 0.15 s |
+| Matching 10,000 candidates against a list of 10,000 names | 0.2 s |
+| Matching 100,000 candidates against a list of 100,000 names | 17 s |
+| Placing 100,000 requests on one offer | 20 ms |
+| Placing 30,000 requests on 10,000 offers | 16 s |
+| Placing those with two preferences on each request | 63 s |
+| Adding 20,000 parts at the end of a group | 3 ms |
+| Adding 20,000 parts in front | 0.3 s |
+| Adding 300,000 parts in front | 0.5 s |
 
 ## What's proved
-- Two parties match exactly when each meets all of the other's conditions, tolerates all of its marks and has room for all that it uses, whichever asks.
+Stet's prover has shown that these hold for every input. The proofs are about calls that return, and say nothing about how long one takes.
+
+### Parties and conditions
+- `set`, `need`, `prefer`, `mark` and `tolerate` record what they're given, and change nothing else. A weight that's left out is 1. `their` and `my` make the conditions that they're named for.
+- `set_stock` and `use` fail exactly when the amount is negative or the stock would be below what's held, and then change nothing. Otherwise they record that amount, and change nothing else.
+- A number, text or Bool is compared just as it was given, as an attribute or in any comparison that takes it. So is a `List` of text or of `Value`s.
 - Each comparison means what its row under "Describing a party" says, for values of every kind. Apart from `is_absent`, none holds if an attribute that it names is missing, on either side. Opposites, such as `below` and `at_least`, never both hold.
 - Two Ints compare as Ints do, and two floats as floats do. An Int between -2^53 and 2^53 compares with a float by its exact value, and makes the same demand as that float, as in `at_least(64)` and `at_least(64.0)`.
+- `any_of` holds exactly when one of the conditions that it's given does, and `all_of` when all of them do. So a condition that's grown part by part matches the same partners as the single group. If none of them is a group of the same kind, they're kept just as they're given.
+
+### Matching
+- Two parties match exactly when each meets all of the other's conditions, tolerates all of its marks and has room for all that it uses, whichever asks.
 - No change to either side's preferences makes or breaks a match.
 - `partners` lists every partner once and nobody else, with the right scores and in the order given under "Asking". `find` gives that list unless it's empty, and then gives the explanation.
+
+### Explaining and shortening
 - An explanation from `explain` lists each of the asker's conditions and every other demand that removed anyone, once each, and nothing else. Its counts are exact. Those that removed the most are first, and ties are in the order that NOTES.md gives. Its `left_out` is 0.
-- Dropping a suggested demand and matching again gains exactly the number of partners reported, however full the offers are. Every demand that would gain some is suggested once, largest gain first, and ties keep the order of the findings.
 - `shortened` fails exactly when the limit is negative. Otherwise it keeps as many findings as the limit allows, each with the counts that it had. They're the ones that removed the most. The findings that are kept and the number left out add up to what they did before, and the number of candidates is the same.
 - Unless you've rearranged the findings, shortening keeps the first ones in their order, and the suggestions stay exactly the same, however often you shorten.
+
+### Dropping a demand
+- Dropping a suggested demand and matching again gains exactly the number of partners reported, however full the offers are. Every demand that would gain some is suggested once, largest gain first, and ties keep the order of the findings.
 - `drop_demand` only removes the dropped condition, keeping the order of the rest, or adds a toleration of the dropped mark. So the asker loses no partner, and no score moves. A use has a gain of 0, and dropping it changes nothing.
 - Dropping a candidate's condition or the asker's mark changes each candidate that it alone kept from the asker, and doesn't change the asker. Whatever is dropped, a candidate that isn't gained is left exactly as it was.
+
+### Placing and releasing
 - No party ever holds more than its stock. What its names took and what's left always add up to the stock.
 - `place` gives each request the placement in the table under "Placing a queue", given the offers as the requests before it left them. A placed request's offer takes its name and its uses, and nothing else changes.
 - Once a whole queue is placed, nothing that was held has moved. Each request that was placed is on a partner, and no other of the offers holds its name. None that's waiting or unmatched has a partner among them.
 - If a request is told that it's placed or already placed, that offer holds exactly its uses under its name, and still does at the end of the queue.
 - `release` counts the offers that held the name, gives each back exactly what that name took, and changes nothing else.
-- `set_stock` and `use` fail exactly when the amount is negative or the stock would be below what's held, and then change nothing. Otherwise they record that amount, and change nothing else.
-- `set`, `need`, `prefer`, `mark` and `tolerate` record what they're given, and change nothing else. A weight that's left out is 1. `their` and `my` make the conditions that they're named for.
-- `any_of` holds exactly when one of the conditions that it's given does, and `all_of` when all of them do. So a condition that's grown part by part matches the same partners as the single group. If none of them is a group of the same kind, they're kept just as they're given.
-- A number, text or Bool is compared just as it was given, as an attribute or in any comparison that takes it. So is a `List` of text or of `Value`s.
-
-The proofs are about calls that return, and say nothing about how long one takes.
 
 ## What's only tested
-- That other lists keep their items. That includes a list of numbers, and one that's written out in the call, as in `is_one_of(["speech", "search"])`, which is an array. They go through the same code as the lists above.
-- An Int beyond 2^53 against a float, which is compared with exact arithmetic around each power of two, and at drawn points between them.
-- That a value of the wrong kind doesn't compile, which is tried for each comparison with each type.
-- Which `AmountError` a refused amount gives, and which limit a `NegativeLimit` names.
-- How shortening breaks a tie among findings that you've rearranged.
-- That a queue of 100,000 is placed on one offer, placed again and released within 5 s.
-- How everything is printed, including the counts and suggestions in a printed explanation.
-- That no name or text in a printed demand can hide a character, forge a line or make two demands print the same. Nor can one hide a character in a printed stock or failure.
-- That a pool of 200,000 can be matched and explained, and its explanation shortened, that a long condition isn't copied for each candidate, and that one that's grown to 20,000 parts, or nested 20,000 deep, is about as quick to use as a flat one.
-- That a condition that's grown to at most 20,000 parts keeps them in order, and is the same demand as the single group.
-- That a condition that's grown to 20,000 or 50,000 parts can be needed, preferred, placed, explained, printed and dropped on Node.
+These are tried on examples or on generated inputs, and aren't proved.
+
+- **Lists.** Tests check that the lists that aren't named above keep their items. That includes a list of numbers, and one that's written out in the call, as in `is_one_of(["speech", "search"])`, which is an array.
+- **Very large numbers.** An Int beyond 2^53 is compared with a float around each power of two, and at drawn points between them. The answers are checked against exact arithmetic.
+- **Wrong kinds.** Each comparison is tried with each type, to confirm that a value of the wrong kind doesn't compile.
+- **Grown conditions.** One that's grown to at most 20,000 parts keeps them in order, and is the same demand as the single group. Tests also show where further groups begin. One of 20,000 or 50,000 parts can be needed, preferred, placed, explained, printed and dropped on Node.
+- **Failures.** Tests check which `AmountError` a refused amount gives, and which limit a `NegativeLimit` names.
+- **Rearranged findings.** A test checks how shortening breaks a tie among findings that you've rearranged.
+- **Printing.** None of it is proved, including the counts and suggestions in a printed explanation. Tests check that no name or text in a printed demand can hide a character, forge a line or make two demands print the same, and that none can hide a character in a printed stock or failure.
+- **Speed.** A pool of 200,000 is matched and explained, and its explanation is shortened. A queue of 100,000 is placed on one offer, placed again and released within 5 s. A long condition isn't copied for each candidate, and one that's grown to 20,000 parts, or nested 20,000 deep, is about as quick to use as a flat one.
 
 Every operator is also compared with a plain model on every two of 131 small values, and so are matching, explaining and shortening, on generated parties. Placing, releasing and restating a stock are compared with another, on generated steps.
 
-## What's checked at run time
-Conditions and lists are handled by recursion, so one that's nested deeply enough runs out of stack, which panics. Growing a group by its own kind is safe, but alternating `any_of` with `all_of` nests it a level each time, and so does writing the cases `:any_of` and `:all_of` yourself. In a native program, a condition 300,000 deep worked, and one 400,000 deep didn't. On Node, one 2,000 deep worked, and one 3,000 deep didn't. The counters in an explanation are checked for overflow, and so is the arithmetic on a stock.
+## Working on the package
+Read NOTES.md first, for the rules that must always hold. matchmaker.stet lists the package's parts, and each begins by saying what it's for. A claim about one call stands at the top of its function, and proved.stet has those about several calls. The tests are in tests/, and test/ has the scripts that try large inputs.
+
+A change has to pass `stet prove --thorough` and `stet test --thorough --scripts`.
