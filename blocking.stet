@@ -87,21 +87,15 @@ proof fn others_are_listed_once_each(asker: Party, candidate: Party) {
 
   claim others.all_distinct(demand => demand)
 
-  spec conditions = candidate.conditions.keys().map(condition => Demand.their_condition(condition))
-  spec my_marks = asker.marks.keys().map(mark => Demand.my_mark(mark))
-  spec their_marks = candidate.marks.keys().map(mark => Demand.their_mark(mark))
-  spec my_uses = asker.usage.keys().map(resource => Demand.my_use(resource))
-  spec their_uses = candidate.usage.keys().map(resource => Demand.their_use(resource))
-  spec stated = conditions + my_marks + their_marks + my_uses + their_uses
+  spec stated = candidate.conditions.keys().map(condition => Demand.their_condition(condition))
+    + asker.marks.keys().map(mark => Demand.my_mark(mark))
+    + candidate.marks.keys().map(mark => Demand.their_mark(mark))
+    + asker.usage.keys().map(resource => Demand.my_use(resource))
+    + candidate.usage.keys().map(resource => Demand.their_use(resource))
   prove every demand in stated { demand is not :my_condition(_) }
   prove every demand: Demand {
     if blocks(demand, asker, candidate) { demand is :my_condition(_) or stated.has(demand) }
-  } by {
-    cases demand
   }
 
-  prove (conditions + my_marks).all_distinct(demand => demand)
-  prove (conditions + my_marks + their_marks).all_distinct(demand => demand)
-  prove (conditions + my_marks + their_marks + my_uses).all_distinct(demand => demand)
   prove stated.all_distinct(demand => demand)
 }
